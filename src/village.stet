@@ -1,0 +1,122 @@
+// One village's crop in one round: what field staff report about it, and when its return is late.
+import json { Json }
+import time
+import ./calendar { Date, Window }
+import ./code { Code }
+
+pub type Acres = Decimal(2)
+pub type VillageAcres = Acres where 0 < it <= 1_000_000
+
+pub type KgPerAcre = Decimal(2)
+pub type MeasuredYield = KgPerAcre where 0 <= it <= 1_000_000
+
+pub type Name = Text
+  where not it.is_blank() and it.char_count() <= 100, "must have 1 to 100 characters"
+
+pub data Sowing { sown_on: Date, acres: VillageAcres }
+pub data HarvestDate { harvest_on: Date }
+pub data Measurement { harvest_on: Date, kg_per_acre: MeasuredYield }
+
+pub type Report =
+  | sowing(Sowing)
+  | not_sown
+  | harvest_date(HarvestDate)
+  | result(Measurement)
+  | missed
+
+pub Report is Json { tag = :member("type") }
+
+pub data Return { kg_per_acre: MeasuredYield, received_on: time.Date }
+pub type Outcome = awaited | not_sown | missed | returned(Return)
+
+// `acres` and `harvest_on` start as the statistician's figures, and reports replace them.
+pub data Village {
+  code: Code,
+  name: Name,
+  acres: VillageAcres,
+  harvest_on: Date,
+  sown_on: Date? = none,
+  outcome: Outcome = :awaited,
+}
+
+pub table Refusal       | reason: Literal {
+  future_date           | "That day hasn't come yet."
+  harvest_before_sowing | "The harvest date would be before the sowing date."
+  not_sown              | "The village is recorded as not sown. Report its sowing first."
+  already_returned      | "The village has a result. To correct it, send another result."
+}
+
+pub fn Village.planted_acres(self) -> Acres {
+  if @outcome is :not_sown { 0 } else { @acres }
+}
+
+pub fn Village.has_return(self) -> Bool { @outcome is :returned(_) }
+
+// Returns the village as it is after this report. A second report of a kind corrects the first.
+pub fn Village.after(self, report: Report, today: time.Date) -> Village {
+  claim if succeeds { result.code == @code }
+
+  // Only a result makes a return, and no report takes one away or changes the day that it came.
+  claim if succeeds {
+    result.has_return() == (@has_return() or report is :result(_))
+  }
+
+  claim if succeeds and @outcome is :returned(first) {
+    result.outcome is :returned(latest) and latest.received_on == first.received_on
+  }
+
+  if @refusal(report, today) is some(refusal) { fail refusal }
+  match report {
+    :sowing(Sowing { sown_on, acres }) => {
+      outcome = if @outcome is :not_sown { Outcome.awaited } else { @outcome }
+      Village { ..self, sown_on, acres, outcome }
+    }
+    :not_sown => Village { ..self, sown_on: none, outcome: :not_sown }
+    :harvest_date(HarvestDate { harvest_on }) => Village { ..self, harvest_on }
+    :result(Measurement { harvest_on, kg_per_acre }) => {
+      received_on = if @outcome is :returned(first) { first.received_on } else { today }
+      Village { ..self, harvest_on, outcome: :returned(Return { kg_per_acre, received_on }) }
+    }
+    :missed => Village { ..self, outcome: :missed }
+  }
+}
+
+fn Village.refusal(self, report: Report, today: time.Date) -> Refusal? {
+  match report {
+    :not_sown | :harvest_date(_) | :missed if @has_return() => :already_returned
+    :harvest_date(_) | :result(_) | :missed if @outcome is :not_sown => :not_sown
+    :sowing(sowing) if sowing.sown_on > today => :future_date
+    :result(measured) if measured.harvest_on > today => :future_date
+    :sowing(sowing) if sowing.sown_on > @harvest_on => :harvest_before_sowing
+    :harvest_date(date) if @was_sown_after(date.harvest_on) => :harvest_before_sowing
+    :result(measured) if @was_sown_after(measured.harvest_on) => :harvest_before_sowing
+    else => none
+  }
+}
+
+fn Village.was_sown_after(self, day: Date) -> Bool { @sown_on is some(sown_on) and sown_on > day }
+
+// The last day on which the return is in time.
+pub fn Village.due_on(self, window: Window) -> time.Date {
+  @harvest_on.plus_days(window) else panic("a harvest is long before the year 9999")
+}
+
+pub type Status = growing | due | late | received | received_late | missed | not_sown
+
+pub fn Village.status(self, window: Window, today: time.Date) -> Status {
+  claim (result is :late)
+    == (@outcome is :awaited and time.days_between(@harvest_on, today) > window)
+  claim (result is :received_late)
+    == (@outcome is :returned(sent) and time.days_between(@harvest_on, sent.received_on) > window)
+
+  // Nobody is blamed for a crop that's still standing.
+  claim if today <= @harvest_on { result is not :late }
+
+  match @outcome {
+    :awaited if today < @harvest_on => :growing
+    :awaited => if today > @due_on(window) { :late } else { :due }
+    :returned(sent) => if sent.received_on > @due_on(window) { :received_late } else { :received }
+    :missed => :missed
+    :not_sown => :not_sown
+  }
+}
