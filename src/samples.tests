@@ -2,6 +2,7 @@
 import time
 import ./calendar { Date }
 import ./code { Code }
+import ./group { Group, Threshold }
 import ./village { MeasuredYield, Measurement, Report, Village, VillageAcres }
 
 pub fn april(day: Int) -> Date { time.Date.of(2027, 4, day) else panic("April has 30 days") }
@@ -13,4 +14,15 @@ pub fn listed(code: Code, acres: VillageAcres) -> Village {
 
 pub fn measured(kg_per_acre: MeasuredYield) -> Report {
   :result(Measurement { harvest_on: april(10), kg_per_acre })
+}
+
+// Villages a, b and c are sampled, with 500, 300 and 200 acres, and r1 and r2 are small reserves.
+pub fn canal_group(threshold: Threshold = 80) -> Group {
+  var group = Group(threshold, [listed("a", 500), listed("b", 300), listed("c", 200)])
+  for reserve in [listed("r1", 10), listed("r2", 20)] { group.add_reserve(reserve, april(1)) }
+  group
+}
+
+pub fn send(edit group: Group, code: Code, report: Report, day: Int = 10) {
+  group.record(group.find(code) else panic("no such village"), report, april(day))
 }

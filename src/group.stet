@@ -1,0 +1,137 @@
+// A sampling group, and how its reserves stand in for villages whose harvests were missed.
+//
+// Each sampled village makes one *place* in the sample, and holds it at first. A reserve takes over
+// a place, and only a place's holder counts.
+import time
+import ./code { Code }
+import ./village { Acres, Report, Village }
+
+pub type Percent = Decimal(2)
+pub type Threshold = Percent where 0 < it <= 100
+
+// `place` is the one that the village holds or once held. A reserve on standby has none.
+pub data Member { village: Village, place: Size? }
+
+// `members` has the sampled villages, in the order of their places, and then the reserves, in the
+// order that they're called up. `holders` has a position in it for each place.
+pub type Group {
+  pub threshold: Threshold,
+  pub readonly members: List<Member>,
+  pub readonly holders: List<Size>,
+}
+  claim @holders.size <= @members.size
+  claim every member in @members {
+    if member.place is some(place) { place < @holders.size }
+  }
+
+  // A member has one place, so no reserve stands in for two villages.
+  claim every place, holder in @holders {
+    holder < @members.size and @members[holder].place == place
+  }
+
+pub fn Group.new(threshold: Threshold, sampled: [Village]) -> Group {
+  Group {
+    threshold,
+    members: List.filled_by(sampled.size, place => Member { village: sampled[place], place }),
+    holders: List.filled_by(sampled.size, place => place),
+  }
+}
+
+pub fn Group.find(self, code: Code) -> Size? {
+  @members.find_where(member => member.village.code == code)
+}
+
+pub fn Group.sampled(self, place: Size) -> read Village { @members[place].village }
+pub fn Group.holder(self, place: Size) -> read Village { @members[@holders[place]].village }
+
+// A place keeps its sampled village's area, whoever holds it.
+pub fn Group.acres_of(self, place: Size) -> Acres { @sampled(place).planted_acres() }
+
+pub type Standing = active | standby | replaced
+
+pub fn Group.standing(self, at: Size) -> Standing {
+  place = @members[at].place else return :standby
+  if @holders[place] == at { :active } else { :replaced }
+}
+
+// Records a report about the member at `at`, and calls up a reserve if that's now needed.
+pub fn Group.record(edit self, at: Size, report: Report, today: time.Date) {
+  require at < @members.size
+  claim follows(old self, self)
+  claim if succeeds { uses_its_reserves(self, today) } else { self == old self }
+
+  @members[at].village = @members[at].village.after(report, today)
+  @call_up_reserves(today)
+}
+
+pub fn Group.add_reserve(edit self, take village: Village, today: time.Date) {
+  claim follows(old self, self) and uses_its_reserves(self, today)
+
+  @members.push(Member { village, place: none })
+  @call_up_reserves(today)
+}
+
+// The largest vacancy is filled first, since there may not be a reserve for each.
+fn Group.call_up_reserves(edit self, today: time.Date) {
+  claim follows(old self, self) and uses_its_reserves(self, today)
+
+  for at in 0..@members.size {
+    invariant @members.size == (old @members).size and follows(old self, self)
+    invariant every earlier in 0..at { not @members[earlier].can_stand_in(today) }
+
+    if not @members[at].can_stand_in(today) { continue }
+    place = @largest_vacancy() else return
+    @members[at].place = place
+    @holders[place] = at
+  }
+}
+
+fn Group.largest_vacancy(self) -> Size? {
+  claim if result is some(place) {
+    place < @holders.size and @is_vacant(place)
+  } else {
+    every place in 0..@holders.size { not @is_vacant(place) }
+  }
+
+  @places().filter(place => @is_vacant(place)).max_by(place => @acres_of(place))
+}
+
+pub fn Group.places(self) -> List<Size> { List.filled_by(@holders.size, place => place) }
+
+// Whether the place needs a return that its holder can't give.
+pub fn Group.is_vacant(self, place: Size) -> Bool {
+  @acres_of(place) > 0 and @holder(place).outcome is :missed | :not_sown
+}
+
+// A reserve is no use once its own crop has been cut without being measured.
+fn Member.can_stand_in(self, today: time.Date) -> Bool {
+  @place is none and match @village.outcome {
+    :awaited => today <= @village.harvest_on
+    :returned(_) => true
+    :missed | :not_sown => false
+  }
+}
+
+// What no change to a group may do.
+spec fn follows(before: Group, after: Group) -> Bool {
+  after.holders.size == before.holders.size
+    and after.members.size >= before.members.size
+    // No village moves to another place, or goes back on standby.
+    and every at, member in before.members {
+      member.place is none or after.members[at].place == member.place
+    }
+    // A place passes only from a village with nothing to measure, and only to one that has never
+    // held a place. So a village that has been replaced never counts again.
+    and every place, holder in before.holders {
+      successor = after.holders[place]
+      successor == holder
+        or (after.members[holder].village.outcome is :missed | :not_sown
+          and before.members.get(successor)?.place is none)
+    }
+}
+
+// No place is left vacant while a reserve could fill it.
+spec fn uses_its_reserves(group: Group, today: time.Date) -> Bool {
+  (every place in 0..group.holders.size { not group.is_vacant(place) })
+    or every member in group.members { not member.can_stand_in(today) }
+}
