@@ -54,6 +54,20 @@ pub fn Group.standing(self, at: Size) -> Standing {
   if @holders[place] == at { :active } else { :replaced }
 }
 
+// Whether this member's return goes into the estimate.
+pub fn Group.counts(self, at: Size) -> Bool {
+  // A village and a reserve that replaced it never both count.
+  claim if result {
+    every other, member in @members {
+      if other != at and member.place == @members[at].place { @standing(other) is :replaced }
+    }
+  }
+
+  claim if result { @standing(at) is :active }
+
+  @standing(at) is :active and @members[at].village.has_return()
+}
+
 // Records a report about the member at `at`, and calls up a reserve if that's now needed.
 pub fn Group.record(edit self, at: Size, report: Report, today: time.Date) {
   require at < @members.size

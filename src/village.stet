@@ -52,6 +52,10 @@ pub fn Village.planted_acres(self) -> Acres {
 
 pub fn Village.has_return(self) -> Bool { @outcome is :returned(_) }
 
+pub fn Village.kg_per_acre(self) -> KgPerAcre? {
+  if @outcome is :returned(sent) { sent.kg_per_acre } else { none }
+}
+
 // Returns the village as it is after this report. A second report of a kind corrects the first.
 pub fn Village.after(self, report: Report, today: time.Date) -> Village {
   claim if succeeds { result.code == @code }
