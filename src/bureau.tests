@@ -1,4 +1,5 @@
 // Helpers for the tests that run the whole server. It starts on 2027-03-01, at 14:00 in Pakistan.
+import json
 import server/scenarios { TestClient, anonymous, as_user }
 import ./main
 
@@ -15,4 +16,37 @@ pub fn log_in(name: Str) -> TestClient {
 pub fn sign_up(name: Str) -> (TestClient, Text) {
   reply = anonymous().post("/join", "name={name}&password={name}+passphrase", :form)
   (as_user(name).with_login(reply), reply.text_at("id"))
+}
+
+// Returns the new member's client and id.
+pub fn appoint(name: Str, role: Str, districts: List<Text>) -> (TestClient, Text) {
+  (client, id) = sign_up(name)
+  posting = json.object().put("role", role).put("districts", districts).finish()
+  expect log_in("admin").put("/staff/{id}", posting).status() == 204
+  (client, id)
+}
+
+pub fn wheat_round(district: Str) -> Text {
+  `{"district":"DISTRICT","crop":"wheat","season":"rabi-2027","window_days":3,"closes_on":"2027-03-10"}`.replace(
+    "DISTRICT",
+    district,
+  )
+}
+
+// A district's staff, and the path of its round.
+pub data District {
+  statistician: TestClient,
+  supervisor: TestClient,
+  field: TestClient,
+  round: Text,
+}
+
+pub fn set_up(district: Str) -> District {
+  statistician = appoint("{district}-sana", "statistician", []).0
+  District {
+    statistician,
+    supervisor: appoint("{district}-saima", "supervisor", [district]).0,
+    field: appoint("{district}-farid", "field", [district]).0,
+    round: "/rounds/{statistician.post("/rounds", wheat_round(district)).text_at("id")}",
+  }
 }

@@ -1,6 +1,8 @@
 // These tests break each rule in `State.rules` on purpose. The routes never do, so nothing else
 // would notice if a rule were weakened or removed.
 
+import ./samples { april }
+
 // Returns the name of the rule that `user_id` would break by this edit.
 fn broken_rule(before: State, user_id: Str, make_edit: fn(edit State)) -> Text? {
   role = if user_id == "admin" { admin_role } else { 0 }
@@ -18,4 +20,29 @@ fn appoint_staff(edit state: State) {
 test "only an admin appoints staff" {
   expect broken_rule(State {}, "admin", appoint_staff) is none
   expect broken_rule(State {}, "sana", appoint_staff) == "only an admin appoints staff"
+}
+
+// The staff, and a round whose id is "wheat".
+fn planned() -> State {
+  var state = State {}
+  appoint_staff(edit state)
+  round = Round {
+    district: "okara",
+    crop: "wheat",
+    season: "rabi",
+    window_days: 7,
+    closes_on: april(20),
+  }
+
+  state.rounds.insert("wheat", round)
+  state
+}
+
+fn widen_window(edit state: State) {
+  _ = state.rounds.update("wheat", round => { round.window_days = 9 })
+}
+
+test "only a statistician plans a round" {
+  expect broken_rule(planned(), "sana", widen_window) is none
+  expect broken_rule(planned(), "farid", widen_window) == "only a statistician plans a round"
 }

@@ -1,0 +1,95 @@
+// The routes for opening a round and setting its schedule.
+import error
+import json { Json }
+import server/http { Created, Reply, Request, Response, SignedIn }
+import server/verbs { Verbs }
+import ./access
+import ./calendar { Date, Window }
+import ./code { Code }
+import ./paging { Page }
+import ./state { database, Round }
+
+pub fn add_routes(edit router: http.Router<Text>) {
+  router.read("GET /rounds", list)
+  router.write("POST /rounds", open)
+  router.read("GET /rounds/:id", show)
+  router.write("PATCH /rounds/:id", reschedule)
+}
+
+data RoundView is Json {
+  id: Text,
+  district: Code,
+  crop: Code,
+  season: Code,
+  window_days: Window,
+  closes_on: Date,
+}
+
+fn view(id: Str, round: Round) -> RoundView {
+  Round { district, crop, season, window_days, closes_on } = round
+  RoundView { id, district, crop, season, window_days, closes_on }
+}
+
+fn list(caller: SignedIn<Text>, request: Request, wanted: paging.Wanted) -> Page<RoundView> {
+  database.read(request, state => {
+    permit = access.permit(state, caller.id, :see_villages)
+    page = state.rounds.all().reversed().page(wanted.from, wanted.limit, (id, round) => {
+      if permit.covers(round.district) { view(id, round) } else { none }
+    })
+
+    Page { items: page.items, next: page.next }
+  })
+}
+
+fn show(caller: SignedIn<Text>, request: Request, id: Str) -> RoundView {
+  database.read(request, state => view(id, access.round(state, caller.id, id, :see_villages)))
+}
+
+data NewRound is Json {
+  district: Code,
+  crop: Code,
+  season: Code,
+  window_days: Window,
+  closes_on: Date,
+}
+
+fn open(caller: SignedIn<Text>, request: Request, new: NewRound) -> Response {
+  NewRound { district, crop, season, window_days, closes_on } = new
+  database.write(request, caller, (state, tx) => {
+    _ = access.permit(state, tx.user_id, :plan)
+    check_not_past(closes_on, tx.now)
+    (id, round) = (tx.new_id(), Round { district, crop, season, window_days, closes_on })
+    if state.rounds.has_conflict(id, round) {
+      fail error.conflict(
+        "The district has a round for that crop and season.",
+        code: "round_exists",
+      )
+    }
+
+    state.rounds.insert(id, round)
+    Created(view(id, round)).respond()
+  })
+}
+
+data Schedule is Json { window_days: Window, closes_on: Date }
+
+fn reschedule(
+  caller: SignedIn<Text>,
+  request: Request,
+  id: Str,
+  patch: http.Patch<Schedule>,
+) -> Response {
+  database.write(request, caller, (state, tx) => {
+    round = access.round(state, tx.user_id, id, :plan)
+    current = Schedule { window_days: round.window_days, closes_on: round.closes_on }
+    Schedule { window_days, closes_on } = patch.applied_to(current)
+    check_not_past(closes_on, tx.now)
+    changed = Round { ..round, window_days, closes_on }
+    state.rounds.put(id, changed)
+    http.json_of(200, view(id, changed))
+  })
+}
+
+fn check_not_past(closes_on: Date, now: Moment) {
+  error.check(closes_on >= calendar.day_of(now), "closes_on can't be in the past")
+}
