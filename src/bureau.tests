@@ -41,12 +41,42 @@ pub data District {
   round: Text,
 }
 
+// Opens a round with a window of 3 days, which closes on 10 March. It has two groups.
 pub fn set_up(district: Str) -> District {
   statistician = appoint("{district}-sana", "statistician", []).0
+  round = "/rounds/{statistician.post("/rounds", wheat_round(district)).text_at("id")}"
+  canal = group_of(
+    "canal",
+    [listing("a", 500), listing("b", 300), listing("c", 200)],
+    [listing("r1", 10)],
+  )
+  barani = group_of("barani", [listing("x", 90), listing("y", 10)], [])
+  for group in [canal, barani] {
+    expect statistician.post("{round}/groups", group).status() == 201
+  }
+
   District {
     statistician,
     supervisor: appoint("{district}-saima", "supervisor", [district]).0,
     field: appoint("{district}-farid", "field", [district]).0,
-    round: "/rounds/{statistician.post("/rounds", wheat_round(district)).text_at("id")}",
+    round,
   }
+}
+
+// A village whose harvest is on 2 March.
+pub fn listing(code: Str, acres: Int) -> Text {
+  json.object()
+    .put("code", code)
+    .put("name", "چک {code}")
+    .put("acres", acres)
+    .put("harvest_on", "2027-03-02")
+    .finish()
+}
+
+// A group whose threshold is 80%.
+pub fn group_of(code: Str, sampled: [Text], reserves: [Text]) -> Text {
+  """
+    \{"code":"{code}","threshold_percent":80,
+      "sampled":[{sampled.join(",")}],"reserves":[{reserves.join(",")}]}
+    """
 }

@@ -3,6 +3,7 @@
 // Each sampled village makes one *place* in the sample, and holds it at first. A reserve takes over
 // a place, and only a place's holder counts.
 import time
+import server/store
 import ./code { Code }
 import ./village { Acres, Report, Village }
 
@@ -28,6 +29,8 @@ pub type Group {
   claim every place, holder in @holders {
     holder < @members.size and @members[holder].place == place
   }
+
+pub Group is store.Row
 
 pub fn Group.new(threshold: Threshold, sampled: [Village]) -> Group {
   Group {

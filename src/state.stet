@@ -3,6 +3,7 @@ import server/saved_state { Tx }
 import server/store
 import ./calendar { Date, Window }
 import ./code { Code }
+import ./group { Group }
 
 // The account role of those who appoint staff.
 pub const admin_role = 1
@@ -23,9 +24,21 @@ pub RoundIndexes is store.Indexes<Text, Round> {
   }
 }
 
+pub data GroupIndexes { village: store.Index<(Text, Text)> }
+
+pub GroupIndexes is store.Indexes<(Text, Code), Group> {
+  fn add_keys(edit self, key: (Text, Code), group: Group) {
+    (round_id, _) = key
+    for member in group.members { @village.add_unique((round_id, member.village.code)) }
+  }
+}
+
 pub type State {
   pub postings: store.Table<Text, Posting> = store.Table(),  // by member id
   pub rounds: store.Table<Text, Round, store.InMemory, RoundIndexes> = store.Table(),
+
+  // by round id and group
+  pub groups: store.Table<(Text, Code), Group, store.InMemory, GroupIndexes> = store.Table(),
 }
 
 pub State is store.Tables
@@ -36,13 +49,17 @@ pub State is saved_state.Stored {
   keeps_members = true
 
   fn rules(before: State, after: State, edit tx: Tx) {
-    State { postings, rounds } = after  // A new table won't compile until it's listed here.
+    State { postings, rounds, groups } = after  // A new table won't compile until it's listed here.
 
     by_admin = postings.all_changes(before.postings, (_, _, _) => tx.role >= admin_role)
     tx.guard_rule("only an admin appoints staff", by_admin)
 
     is_statistician = before.postings.get(tx.user_id)?.role == :statistician
     sets_windows = rounds.all_changes(before.rounds, (_, _, _) => is_statistician)
-    tx.guard_rule("only a statistician plans a round", sets_windows)
+    sets_thresholds = groups.all_changes(
+      before.groups,
+      (_, was, now) => is_statistician or was?.threshold == now?.threshold,
+    )
+    tx.guard_rule("only a statistician plans a round", sets_windows and sets_thresholds)
   }
 }

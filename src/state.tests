@@ -1,7 +1,7 @@
 // These tests break each rule in `State.rules` on purpose. The routes never do, so nothing else
 // would notice if a rule were weakened or removed.
 
-import ./samples { april }
+import ./samples { april, canal_group }
 
 // Returns the name of the rule that `user_id` would break by this edit.
 fn broken_rule(before: State, user_id: Str, make_edit: fn(edit State)) -> Text? {
@@ -35,6 +35,7 @@ fn planned() -> State {
   }
 
   state.rounds.insert("wheat", round)
+  state.groups.insert(("wheat", "canal"), canal_group())
   state
 }
 
@@ -42,7 +43,11 @@ fn widen_window(edit state: State) {
   _ = state.rounds.update("wheat", round => { round.window_days = 9 })
 }
 
+fn lower_threshold(edit state: State) { state.groups.put(("wheat", "canal"), canal_group(1)) }
+
 test "only a statistician plans a round" {
   expect broken_rule(planned(), "sana", widen_window) is none
+  expect broken_rule(planned(), "sana", lower_threshold) is none
   expect broken_rule(planned(), "farid", widen_window) == "only a statistician plans a round"
+  expect broken_rule(planned(), "farid", lower_threshold) == "only a statistician plans a round"
 }

@@ -1,0 +1,46 @@
+import server/scenarios
+import ./bureau { group_of, listing, set_up, with_server }
+
+with scenarios
+
+test "a statistician changes a threshold and adds a reserve" {
+  with_server(() => {
+    okara = set_up("okara")
+    canal = "{okara.round}/groups/canal"
+    expect okara.statistician.patch(canal, `{"threshold_percent":87.5}`).status() == 200
+    expect okara.statistician.post("{canal}/reserves", listing("r2", 20)).body
+      == `{"code":"canal","threshold_percent":87.50,"sampled":["a","b","c"],"reserves":["r1","r2"]}`
+
+    expect okara.supervisor.patch(canal, `{"threshold_percent":1}`).status() == 403
+    expect okara.statistician.patch(canal, `{"threshold_percent":0}`).status() == 400
+    expect okara.statistician.patch(canal, `{"threshold_percent":100.01}`).status() == 400
+  })
+}
+
+test "a group is added once, has villages, and shares none" {
+  with_server(() => {
+    okara = set_up("okara")
+    (sana, groups, new) = (okara.statistician, "{okara.round}/groups", listing("new", 5))
+    expect sana.post(groups, group_of("canal", [new], [])).text_at("error") == "group_exists"
+    expect sana.post(groups, group_of("hill", [], [new])).status() == 400
+    expect sana.post(groups, group_of("hill", [new], [new])).text_at("error") == "village_repeated"
+    expect sana.post("{groups}/barani/reserves", listing("r1", 5)).text_at("error")
+      == "village_repeated"
+  })
+}
+
+test "a round and a group each have a size" {
+  with_server(() => {
+    okara = set_up("okara")
+    (sana, groups) = (okara.statistician, "{okara.round}/groups")
+    full = List.filled_by(500, number => listing("v{number}", 5))
+    expect sana.post(groups, group_of("full", full, [])).status() == 201
+    expect sana.post("{groups}/full/reserves", listing("more", 5)).text_at("error")
+      == "too_many_villages"
+
+    for number in 4..=51 {
+      reply = sana.post(groups, group_of("g{number}", [listing("w{number}", 5)], []))
+      expect reply.status() == if number <= 50 { 201 } else { 409 }
+    }
+  })
+}
