@@ -1,6 +1,6 @@
 // Helpers for the tests that run the whole server. It starts on 2027-03-01, at 14:00 in Pakistan.
 import json
-import server/scenarios { TestClient, anonymous, as_user }
+import server/scenarios { Reply, TestClient, anonymous, as_user }
 import ./main
 
 pub fn with_server(scene: fn()) {
@@ -79,4 +79,19 @@ pub fn group_of(code: Str, sampled: [Text], reserves: [Text]) -> Text {
     \{"code":"{code}","threshold_percent":80,
       "sampled":[{sampled.join(",")}],"reserves":[{reserves.join(",")}]}
     """
+}
+
+pub fn District.report(self, village: Str, report: Str) -> Reply {
+  @field.post("{@round}/villages/{village}/reports", report)
+}
+
+pub const missed = `{"type":"missed"}`
+
+// The result of a harvest on 1 March.
+pub fn harvested(kg_per_acre: Int) -> Text {
+  json.object()
+    .put("type", "result")
+    .put("harvest_on", "2027-03-01")
+    .put("kg_per_acre", kg_per_acre)
+    .finish()
 }

@@ -4,8 +4,9 @@
 // a place, and only a place's holder counts.
 import time
 import server/store
+import ./calendar { Window }
 import ./code { Code }
-import ./village { Acres, Report, Village }
+import ./village { Acres, Report, Status, Village }
 
 pub type Percent = Decimal(2)
 pub type Threshold = Percent where 0 < it <= 100
@@ -69,6 +70,17 @@ pub fn Group.counts(self, at: Size) -> Bool {
   claim if result { @standing(at) is :active }
 
   @standing(at) is :active and @members[at].village.has_return()
+}
+
+// A village that the estimate doesn't need, such as a reserve on standby, is never due or late.
+pub fn Group.status(self, at: Size, window: Window, today: time.Date) -> Status {
+  Member { village, place } = @members[at]
+  is_needed = place is some(held) and @holders[held] == at and @acres_of(held) > 0
+  if village.outcome is :awaited and not is_needed {
+    :not_needed
+  } else {
+    village.status(window, today)
+  }
 }
 
 // Records a report about the member at `at`, and calls up a reserve if that's now needed.

@@ -14,12 +14,14 @@ import ./rounds
 import ./groups
 import ./staff
 import ./state { admin_role, database }
+import ./villages
 
 fn add_routes(edit router: http.Router<Text>) {
   accounts.add_routes(edit router)
   staff.add_routes(edit router)
   rounds.add_routes(edit router)
   groups.add_routes(edit router)
+  villages.add_routes(edit router)
   router.health("/healthz", () => true)
 }
 

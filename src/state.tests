@@ -51,3 +51,23 @@ test "only a statistician plans a round" {
   expect broken_rule(planned(), "farid", widen_window) == "only a statistician plans a round"
   expect broken_rule(planned(), "farid", lower_threshold) == "only a statistician plans a round"
 }
+
+fn file(edit state: State, report: Report) {
+  state.reports.put(("wheat", "a", 1), FiledReport {
+    report,
+    filed_by: "farid",
+    filed_at: Moment.epoch(),
+  })
+}
+
+test "only a district's own staff report for it, and a filed report never changes" {
+  var before = planned()
+  before.postings.put("kamal", Posting { role: :field, districts: ["kasur"] })
+  expect broken_rule(before, "farid", state => file(edit state, :missed)) is none
+  expect broken_rule(before, "kamal", state => file(edit state, :missed))
+    == "only a district's own staff report for it"
+
+  file(edit before, :missed)
+  expect broken_rule(before, "farid", state => file(edit state, :not_sown))
+    == "a filed report never changes"
+}

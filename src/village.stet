@@ -105,7 +105,7 @@ pub fn Village.due_on(self, window: Window) -> time.Date {
   @harvest_on.plus_days(window) else panic("a harvest is long before the year 9999")
 }
 
-pub type Status = growing | due | late | received | received_late | missed | not_sown
+pub type Status = growing | due | late | received | received_late | missed | not_sown | not_needed
 
 pub fn Village.status(self, window: Window, today: time.Date) -> Status {
   claim (result is :late)

@@ -1,0 +1,142 @@
+// The routes for reporting on a village, and seeing where its return stands.
+import error
+import json { Json }
+import time
+import server/http { Created, Reply, Request, Response, SignedIn }
+import server/verbs { Verbs }
+import ./access
+import ./calendar { Date, Window }
+import ./code { Code }
+import ./group { Group, Standing }
+import ./paging { Page }
+import ./state { database, FiledReport, State }
+import ./village { Acres, KgPerAcre, Report, Status }
+
+pub fn add_routes(edit router: http.Router<Text>) {
+  router.read("GET /rounds/:id/villages", list)
+  router.read("GET /rounds/:id/villages/:code", show)
+  router.read("GET /rounds/:id/villages/:code/reports", list_reports)
+  router.write("POST /rounds/:id/villages/:code/reports", file_report)
+}
+
+data VillageView {
+  code: Code,
+  name: Text,
+  group: Code,
+  standing: Standing,
+  stands_for: Code?,
+  replaced_by: Code?,
+  status: Status,
+  counts: Bool,
+  acres: Acres,
+  sown_on: Date?,
+  harvest_on: Date,
+  due_on: time.Date,
+  kg_per_acre: KgPerAcre?,
+}
+
+VillageView is Json { writes_null = true }
+
+fn view(group_code: Code, group: Group, at: Size, window: Window, today: time.Date) -> VillageView {
+  (village, place) = (group.members[at].village, group.members[at].place)
+  sampled = place.map(it => group.sampled(it).code)
+  holder = place.map(it => group.holder(it).code)
+  VillageView {
+    code: village.code,
+    name: village.name,
+    group: group_code,
+    standing: group.standing(at),
+    stands_for: if sampled == village.code { none } else { sampled },
+    replaced_by: if holder == village.code { none } else { holder },
+    status: group.status(at, window, today),
+    counts: group.counts(at),
+    acres: village.planted_acres(),
+    sown_on: village.sown_on,
+    harvest_on: village.harvest_on,
+    due_on: village.due_on(window),
+    kg_per_acre: village.kg_per_acre(),
+  }
+}
+
+data Filter is http.Query { status: Status? }
+data Villages is Json { items: List<VillageView> }
+
+fn list(caller: SignedIn<Text>, request: Request, id: Str, filter: Filter) -> Villages {
+  today = calendar.day_of(Clock.now())
+  database.read(request, state => {
+    round = access.round(state, caller.id, id, :see_villages)
+    var items = state.groups_of(id).flat_map(((code, group)) => {
+      List.filled_by(group.members.size, at => view(code, group, at, round.window_days, today))
+    })
+
+    if filter.status is some(status) { items.retain(village => village.status == status) }
+    Villages { items }
+  })
+}
+
+fn show(caller: SignedIn<Text>, request: Request, id: Str, code: Code) -> VillageView {
+  today = calendar.day_of(Clock.now())
+  database.read(request, state => {
+    round = access.round(state, caller.id, id, :see_villages)
+    (group_code, group, at) = find(state, id, code)
+    view(group_code, group, at, round.window_days, today)
+  })
+}
+
+// Returns the village's group, with its code, and the village's position in it.
+fn find(state: State, round_id: Str, code: Code) -> (Code, Group, Size) {
+  ((_, group_code), group) = error.found(state.groups.find(it => it.village, (round_id, code)))
+  at = group.find(code) else panic("the index says that it's in this group")
+  (group_code, group, at)
+}
+
+fn file_report(
+  caller: SignedIn<Text>,
+  request: Request,
+  id: Str,
+  code: Code,
+  report: Report,
+) -> Response {
+  database.write(request, caller, (state, tx) => {
+    today = calendar.day_of(tx.now)
+    round = access.round(state, tx.user_id, id, :report)
+    var (group_code, group, at) = find(state, id, code)
+    group.record(at, report, today) catch refusal {
+      fail error.conflict("{refusal.reason}", code: "{refusal}")
+    }
+
+    number = state.reports.count_under((id, code)) + 1
+    state.reports.insert((id, code, number), FiledReport {
+      report,
+      filed_by: tx.user_id,
+      filed_at: tx.now,
+    })
+
+    state.groups.put((id, group_code), group)
+    Created(view(group_code, group, at, round.window_days, today)).respond()
+  })
+}
+
+data ReportView is Json { report: Report, filed_by: Text, filed_at: Moment }
+
+fn list_reports(
+  caller: SignedIn<Text>,
+  request: Request,
+  id: Str,
+  code: Code,
+  wanted: paging.Wanted,
+) -> Page<ReportView> {
+  filed = database.read(request, state => {
+    _ = access.round(state, caller.id, id, :see_villages)
+    _ = find(state, id, code)
+    state.reports.all().under((id, code)).page(wanted.from, wanted.limit, (_, row) => row)
+  })
+
+  accounts = database.members()
+  items = filed.items.map(row => {
+    author = accounts.get(row.filed_by) else panic("accounts are never removed")
+    ReportView { report: row.report, filed_by: author.name, filed_at: row.filed_at }
+  })
+
+  Page { items, next: filed.next }
+}

@@ -1,0 +1,76 @@
+import tasks
+import server/scenarios { day, wait }
+import ./bureau { harvested, missed, set_up, with_server }
+
+with scenarios
+
+test "field staff report a sowing, a harvest date and a result, and each report is kept" {
+  with_server(() => {
+    okara = set_up("okara")
+    sown = okara.report("a", `{"type":"sowing","sown_on":"2026-11-15","acres":420.5}`)
+    expect sown.json_at("acres") == "420.50" and sown.text_at("status") == "growing"
+    dated = okara.report("a", `{"type":"harvest_date","harvest_on":"2027-03-01"}`)
+    expect dated.text_at("due_on") == "2027-03-04" and dated.text_at("status") == "due"
+    expect okara.report("a", harvested(1200)).text_at("status") == "received"
+    expect okara.report("a", missed).text_at("error") == "already_returned"
+
+    history = okara.statistician.get("{okara.round}/villages/a/reports")
+    expect history.int_at("items.size") == 3
+    expect history.text_at("items.0.report.type") == "sowing"
+    expect history.text_at("items.2.filed_by") == "okara-farid"
+  })
+}
+
+test "a village that nobody reports on turns late at midnight in Pakistan" {
+  with_server(() => {
+    okara = set_up("okara")
+    _ = okara.report("a", harvested(1200))
+    late = "{okara.round}/villages?status=late"
+    wait(day * 4 + 9h + 58m)
+    expect okara.field.get(late).int_at("items.size") == 0
+    wait(2m)
+    expect okara.field.get(late).int_at("items.size") == 4  // The reserve owes nothing.
+    expect okara.report("b", harvested(900)).text_at("status") == "received_late"
+  })
+}
+
+test "a reserve stands in for a village of its own group, which then can't count" {
+  with_server(() => {
+    okara = set_up("okara")
+    expect okara.report("x", missed).json_at("replaced_by") == "null"
+    expect okara.report("b", missed).text_at("replaced_by") == "r1"
+    expect okara.field.get("{okara.round}/villages/r1").text_at("stands_for") == "b"
+    expect okara.report("r1", harvested(900)).json_at("counts") == "true"
+    expect okara.report("b", harvested(900)).json_at("counts") == "false"
+  })
+}
+
+test "when three harvests are missed at once, only one gets the reserve" {
+  with_server(() => {
+    okara = set_up("okara")
+    replies =
+      simulate(only: [], () => tasks.map(["a", "b", "c"], code => okara.report(code, missed)))
+    expect replies.all(reply => reply.text_at("status") == "missed")
+    expect replies.count(reply => reply.text_at("standing") == "replaced") == 1
+  })
+}
+
+test "only the district's field staff and supervisors report" {
+  with_server(() => {
+    (okara, kasur) = (set_up("okara"), set_up("kasur"))
+    reports = "{okara.round}/villages/a/reports"
+    expect kasur.field.post(reports, missed).status() == 404
+    expect okara.statistician.post(reports, missed).status() == 403
+    expect okara.supervisor.post(reports, missed).status() == 201
+  })
+}
+
+test "a report needs a village in the round, and figures that are in range" {
+  with_server(() => {
+    okara = set_up("okara")
+    expect okara.report("nowhere", missed).status() == 404
+    expect okara.report("a", harvested(-1)).status() == 400
+    expect okara.report("a", `{"type":"sowing","sown_on":"2026-11-15","acres":0}`).status() == 400
+    expect okara.report("a", `{"type":"harvest_date","harvest_on":"9999-12-31"}`).status() == 400
+  })
+}
