@@ -10,7 +10,10 @@ pub type Window = Int where 0 <= it <= 365
 
 pub fn day_of(moment: Moment) -> time.Date { time.date(moment + utc_offset) }
 
+pub fn end_of(day: Date) -> Moment { day.start_of_day() + 24h - utc_offset }
+
 test "a day ends at midnight in Pakistan" {
   midnight = time.parse("2027-04-11T00:00:00+05:00") else panic("that's a time")
   expect "{day_of(midnight - 1ms)} {day_of(midnight)}" == "2027-04-10 2027-04-11"
+  expect end_of(day_of(midnight - 1ms)) == midnight
 }

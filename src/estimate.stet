@@ -1,4 +1,5 @@
 // A district's figures, and whether they're good enough to be final.
+import server/store
 import ./coverage { Coverage, mean_yield, meets_threshold }
 import ./village { KgPerAcre }
 
@@ -12,6 +13,8 @@ pub type Estimate {
   claim if @grade is :final {
     every group in @groups { meets_threshold(group) }
   }
+
+pub Estimate is store.Row
 
 pub fn Estimate.new(groups: [Coverage]) -> Estimate {
   claim result.groups == groups

@@ -6,6 +6,7 @@ import server/verbs { Verbs }
 import ./access
 import ./calendar { Date }
 import ./code { Code }
+import ./editions
 import ./group { Group, Threshold }
 import ./state { database, State }
 import ./village { Name, Village, VillageAcres }
@@ -58,7 +59,7 @@ data NewGroup is Json {
 
 fn add_group(caller: SignedIn<Text>, request: Request, id: Str, new: NewGroup) -> Response {
   database.write(request, caller, (state, tx) => {
-    _ = access.round(state, tx.user_id, id, :plan)
+    editions.check_open(access.round(state, tx.user_id, id, :plan), tx.now)
     if state.groups.has((id, new.code)) {
       fail error.conflict("The round has a group with that code.", code: "group_exists")
     }
@@ -88,7 +89,7 @@ fn set_threshold(
   new: NewThreshold,
 ) -> Response {
   database.write(request, caller, (state, tx) => {
-    _ = access.round(state, tx.user_id, id, :plan)
+    editions.check_open(access.round(state, tx.user_id, id, :plan), tx.now)
     var group = error.found(state.groups.get((id, code)))
     group.threshold = new.threshold_percent
     state.groups.put((id, code), group)

@@ -10,6 +10,7 @@ import server/http
 import server/members
 import server/saved_state
 import ./accounts
+import ./figures
 import ./rounds
 import ./groups
 import ./staff
@@ -22,6 +23,7 @@ fn add_routes(edit router: http.Router<Text>) {
   rounds.add_routes(edit router)
   groups.add_routes(edit router)
   villages.add_routes(edit router)
+  figures.add_routes(edit router)
   router.health("/healthz", () => true)
 }
 

@@ -1,11 +1,13 @@
-// The routes for opening a round and setting its schedule.
+// The routes for opening a round, setting its schedule and closing it.
 import error
 import json { Json }
 import server/http { Created, Reply, Request, Response, SignedIn }
+import server/jobs
 import server/verbs { Verbs }
 import ./access
 import ./calendar { Date, Window }
 import ./code { Code }
+import ./editions
 import ./paging { Page }
 import ./state { database, Round }
 
@@ -14,6 +16,14 @@ pub fn add_routes(edit router: http.Router<Text>) {
   router.write("POST /rounds", open)
   router.read("GET /rounds/:id", show)
   router.write("PATCH /rounds/:id", reschedule)
+  router.write("POST /rounds/:id/close", close_early)
+  router.background(
+    () => jobs.when_due(
+      database,
+      state => state.rounds.times(it => it.closes),
+      (state, tx, id) => editions.close(edit state, id, tx.now),
+    )
+  )
 }
 
 data RoundView is Json {
@@ -23,11 +33,12 @@ data RoundView is Json {
   season: Code,
   window_days: Window,
   closes_on: Date,
+  is_closed: Bool,
 }
 
 fn view(id: Str, round: Round) -> RoundView {
-  Round { district, crop, season, window_days, closes_on } = round
-  RoundView { id, district, crop, season, window_days, closes_on }
+  Round { district, crop, season, window_days, closes_on, is_closed } = round
+  RoundView { id, district, crop, season, window_days, closes_on, is_closed }
 }
 
 fn list(caller: SignedIn<Text>, request: Request, wanted: paging.Wanted) -> Page<RoundView> {
@@ -81,6 +92,7 @@ fn reschedule(
 ) -> Response {
   database.write(request, caller, (state, tx) => {
     round = access.round(state, tx.user_id, id, :plan)
+    editions.check_open(round, tx.now)
     current = Schedule { window_days: round.window_days, closes_on: round.closes_on }
     Schedule { window_days, closes_on } = patch.applied_to(current)
     check_not_past(closes_on, tx.now)
@@ -92,4 +104,13 @@ fn reschedule(
 
 fn check_not_past(closes_on: Date, now: Moment) {
   error.check(closes_on >= calendar.day_of(now), "closes_on can't be in the past")
+}
+
+fn close_early(caller: SignedIn<Text>, request: Request, id: Str) -> Response {
+  database.write(request, caller, (state, tx) => {
+    round = access.round(state, tx.user_id, id, :plan)
+    editions.check_open(round, tx.now)
+    editions.close(edit state, id, tx.now)
+    http.json_of(200, view(id, Round { ..round, is_closed: true }))
+  })
 }

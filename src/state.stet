@@ -3,6 +3,8 @@ import server/saved_state { Tx }
 import server/store
 import ./calendar { Date, Window }
 import ./code { Code }
+import ./coverage { Coverage }
+import ./estimate { Estimate }
 import ./group { Group }
 import ./village { Report }
 
@@ -14,14 +16,22 @@ pub type Role = field | supervisor | statistician
 // What someone is appointed to do. A statistician works in every district, and so lists none.
 pub data Posting { role: Role, districts: List<Code> }
 
-// One district's survey of one crop in one season. It's open through the day `closes_on`.
-pub data Round { district: Code, crop: Code, season: Code, window_days: Window, closes_on: Date }
+// One district's survey of one crop in one season. It closes by itself when `closes_on` ends.
+pub data Round {
+  district: Code,
+  crop: Code,
+  season: Code,
+  window_days: Window,
+  closes_on: Date,
+  is_closed: Bool = false,
+}
 
-pub data RoundIndexes { survey: store.Index<(Text, Text, Text)> }
+pub data RoundIndexes { survey: store.Index<(Text, Text, Text)>, closes: store.Due }
 
 pub RoundIndexes is store.Indexes<Text, Round> {
   fn add_keys(edit self, _id: Text, round: Round) {
     @survey.add_unique((round.district, round.crop, round.season))
+    if not round.is_closed { @closes.add(calendar.end_of(round.closes_on)) }
   }
 }
 
@@ -36,6 +46,8 @@ pub GroupIndexes is store.Indexes<(Text, Code), Group> {
 
 pub data FiledReport { report: Report, filed_by: Text, filed_at: Moment }
 
+pub data Edition { issued_at: Moment, estimate: Estimate }
+
 pub type State {
   pub postings: store.Table<Text, Posting> = store.Table(),  // by member id
   pub rounds: store.Table<Text, Round, store.InMemory, RoundIndexes> = store.Table(),
@@ -45,6 +57,9 @@ pub type State {
 
   // by round id, village and number
   pub reports: store.Table<(Text, Code, Int), FiledReport> = store.Table(),
+
+  // by round id and number
+  pub editions: store.Table<(Text, Int), Edition> = store.Table(),
 }
 
 pub State is store.Tables
@@ -55,18 +70,25 @@ pub fn State.groups_of(self, round_id: Str) -> List<(Code, Group)> {
   @groups.all().under(round_id).map(row => (row.key().1, row.value()))
 }
 
+pub fn State.estimate(self, round_id: Str) -> Estimate {
+  Estimate(@groups_of(round_id).map(((code, group)) => Coverage(code, group)))
+}
+
 pub State is saved_state.Stored {
   keeps_members = true
 
   fn rules(before: State, after: State, edit tx: Tx) {
     // A new table won't compile until it's listed here.
-    State { postings, rounds, groups, reports } = after
+    State { postings, rounds, groups, reports, editions } = after
 
     by_admin = postings.all_changes(before.postings, (_, _, _) => tx.role >= admin_role)
     tx.guard_rule("only an admin appoints staff", by_admin)
 
     is_statistician = before.postings.get(tx.user_id)?.role == :statistician
-    sets_windows = rounds.all_changes(before.rounds, (_, _, _) => is_statistician)
+    sets_windows = rounds.all_changes(
+      before.rounds,
+      (_, was, now) => is_statistician or closes_on_schedule(was, now, tx.now),
+    )
     sets_thresholds = groups.all_changes(
       before.groups,
       (_, was, now) => is_statistician or was?.threshold == now?.threshold,
@@ -81,5 +103,16 @@ pub State is saved_state.Stored {
 
     tx.guard_rule("only a district's own staff report for it", by_own_staff)
     tx.guard_rule("a filed report never changes", reports.all_old_rows(before.reports, _ => false))
+
+    editions_are_fixed = editions.all_old_rows(before.editions, _ => false)
+    kept_editions_are_fixed = tx.keeps_rule("an edition never changes", editions_are_fixed)
+    proved require kept_editions_are_fixed
   }
+}
+
+// Whether all that happened to a round is that it closed, once its last day had ended.
+fn closes_on_schedule(before: Round?, after: Round?, now: Moment) -> Bool {
+  before is some(round)
+    and now >= calendar.end_of(round.closes_on)
+    and after == Round { ..round, is_closed: true }
 }

@@ -71,3 +71,25 @@ test "only a district's own staff report for it, and a filed report never change
   expect broken_rule(before, "farid", state => file(edit state, :not_sown))
     == "a filed report never changes"
 }
+
+// The same, once the round has closed.
+fn closed() -> State {
+  var state = planned()
+  _ = state.rounds.update("wheat", round => { round.is_closed = true })
+  state.editions.insert(("wheat", 1), Edition {
+    issued_at: Moment.epoch(),
+    estimate: state.estimate("wheat"),
+  })
+
+  state
+}
+
+fn redate_edition(edit state: State) {
+  _ = state.editions.update(("wheat", 1), edition => { edition.issued_at += 1s })
+}
+
+test "an edition never changes" {
+  expect broken_rule(closed(), "sana", redate_edition) == "an edition never changes"
+  expect broken_rule(closed(), "sana", state => state.editions.remove(("wheat", 1)))
+    == "an edition never changes"
+}
