@@ -1,5 +1,7 @@
-import server/scenarios { day, kill, start, wait }
-import ./bureau { group_of, harvested, listing, set_up, with_server }
+import tasks
+import server/scenarios { Reply, day, kill, start, wait }
+import ./bureau { District, group_of, harvested, listing, missed, set_up, with_server }
+import ./samples { april, canal_group, measured, send }
 
 test "a round closes by itself at the end of its last day, as provisional if a group is short"
     with scenarios {
@@ -53,5 +55,102 @@ test "a statistician closes a round early, and its plan is then fixed" with scen
       sana.post("{round}/groups", group_of("hill", [listing("h", 5)], [])),
     ]
     expect refused.all(reply => reply.text_at("error") == "round_closed")
+  })
+}
+
+fn closed_early() -> District {
+  okara = set_up("okara")
+  expect okara.statistician.post("{okara.round}/close", "").status() == 200
+  okara
+}
+
+fn editions_of(district: District) -> Reply { district.supervisor.get("{district.round}/editions") }
+
+test "each late return creates a revision, and leaves the earlier editions as they were"
+    with scenarios {
+  with_server(() => {
+    okara = closed_early()
+    var issued: List<Text> = [editions_of(okara).json_at("items.0")]
+    for (village, grade) in [
+      ("a", "provisional"),
+      ("b", "provisional"),
+      ("x", "final"),
+      ("y", "final"),
+    ] {
+      _ = okara.report(village, harvested(1000))
+      listed = editions_of(okara)
+      expect listed.text_at("items.0.revised_for") == village
+      expect listed.text_at("items.0.estimate.grade") == grade
+      issued.push(listed.json_at("items.0"))
+    }
+
+    kill()
+    start([])
+    for at, edition in issued {
+      expect okara.supervisor.get("{okara.round}/editions/{at + 1}").body == edition
+    }
+  })
+}
+
+test "only news that changes the figures creates a revision" with scenarios {
+  with_server(() => {
+    okara = closed_early()
+    _ = okara.report("b", missed)
+    _ = okara.report("b", harvested(1000))
+    expect editions_of(okara).int_at("items.size") == 1
+
+    for kg in [700, 700, 750] { _ = okara.report("r1", harvested(kg)) }
+    expect editions_of(okara).int_at("items.size") == 3
+  })
+}
+
+test "a corrected area can make the next edition provisional again" with scenarios {
+  with_server(() => {
+    okara = closed_early()
+    for village in ["a", "b", "x"] { _ = okara.report(village, harvested(1000)) }
+    _ = okara.report("y", `{"type":"sowing","sown_on":"2026-11-15","acres":90}`)
+    expect editions_of(okara).text_at("items.0.estimate.grade") == "provisional"
+    expect editions_of(okara).text_at("items.1.estimate.grade") == "final"
+  })
+}
+
+test "a return that comes after the deadline, and before the job has run, is still a revision" {
+  var state = State {}, group = canal_group()
+  round = Round {
+    district: "okara",
+    crop: "wheat",
+    season: "rabi",
+    window_days: 7,
+    closes_on: april(20),
+  }
+
+  state.rounds.insert("wheat", round)
+  state.groups.insert(("wheat", "canal"), group)
+
+  send(edit group, "a", measured(900), day: 21)
+  save_group(edit state, "wheat", "canal", group, "a", calendar.end_of(april(20)))
+  expect state.editions.all().values().map(edition => edition.estimate.groups[0].returns) == [0, 1]
+}
+
+fn send_results(district: District) -> List<Reply> {
+  tasks.map(["a", "b", "x"], village => {
+    client = district.field.with_header("idempotency-key", village)
+    client.post("{district.round}/villages/{village}/reports", harvested(1000))
+  })
+}
+
+test "whatever fails, late returns that arrive together each get one revision" with scenarios {
+  with_server(() => {
+    okara = closed_early()
+    for reply in simulate(() => send_results(okara)) {
+      if reply.end is :status(201) {
+        expect editions_of(okara).contains("\"revised_for\":{reply.json_at("code")}")
+      }
+    }
+
+    expect send_results(okara).all(reply => reply.status() == 201)
+    expect editions_of(okara).int_at("items.size") == 4
+    expect editions_of(okara).text_at("items.0.estimate.grade") == "final"
+    expect okara.field.get("{okara.round}/villages/a/reports").int_at("items.size") == 1
   })
 }

@@ -55,12 +55,12 @@ fn estimate_view(estimate: Estimate) -> EstimateView {
   }
 }
 
-data EditionView { number: Int, issued_at: Moment, estimate: EstimateView }
+data EditionView { number: Int, issued_at: Moment, revised_for: Code?, estimate: EstimateView }
 EditionView is Json { writes_null = true }
 
 fn edition_view(number: Int, edition: Edition) -> EditionView {
-  Edition { issued_at, estimate } = edition
-  EditionView { number, issued_at, estimate: estimate_view(estimate) }
+  Edition { issued_at, revised_for, estimate } = edition
+  EditionView { number, issued_at, revised_for, estimate: estimate_view(estimate) }
 }
 
 // What an edition would say if it were issued now.

@@ -109,7 +109,7 @@ fn add_reserve(
     var group = error.found(state.groups.get((id, code)))
     check_new_villages(state, id, [listing], in_group: group.members.size)
     group.add_reserve(listing.village(), calendar.day_of(tx.now))
-    state.groups.put((id, code), group)
+    editions.save_group(edit state, id, code, group, village: listing.code, now: tx.now)
     Created(view(code, group)).respond()
   })
 }

@@ -46,7 +46,8 @@ pub GroupIndexes is store.Indexes<(Text, Code), Group> {
 
 pub data FiledReport { report: Report, filed_by: Text, filed_at: Moment }
 
-pub data Edition { issued_at: Moment, estimate: Estimate }
+// `revised_for` is the village whose news led to a revision. A first edition has none.
+pub data Edition { issued_at: Moment, revised_for: Code? = none, estimate: Estimate }
 
 pub type State {
   pub postings: store.Table<Text, Posting> = store.Table(),  // by member id
@@ -72,6 +73,15 @@ pub fn State.groups_of(self, round_id: Str) -> List<(Code, Group)> {
 
 pub fn State.estimate(self, round_id: Str) -> Estimate {
   Estimate(@groups_of(round_id).map(((code, group)) => Coverage(code, group)))
+}
+
+pub fn State.latest_edition(self, round_id: Str) -> Edition? {
+  @editions.get((round_id, @editions.count_under(round_id)))
+}
+
+fn State.needs_edition(self, round_id: Str) -> Bool {
+  @rounds.get(round_id)?.is_closed == true
+    and @latest_edition(round_id)?.estimate != @estimate(round_id)
 }
 
 pub State is saved_state.Stored {
@@ -107,6 +117,14 @@ pub State is saved_state.Stored {
     editions_are_fixed = editions.all_old_rows(before.editions, _ => false)
     kept_editions_are_fixed = tx.keeps_rule("an edition never changes", editions_are_fixed)
     proved require kept_editions_are_fixed
+
+    is_current = rounds.all_changes(before.rounds, (id, _, _) => not after.needs_edition(id))
+      and groups.all_changes(before.groups, ((id, _), _, _) => not after.needs_edition(id))
+    tx.guard_rule("a closed round's latest edition has its current figures", is_current)
+    tx.guard_rule(
+      "a closed round stays as it closed",
+      rounds.all_old_rows(before.rounds, round => not round.is_closed),
+    )
   }
 }
 

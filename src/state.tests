@@ -1,7 +1,7 @@
 // These tests break each rule in `State.rules` on purpose. The routes never do, so nothing else
 // would notice if a rule were weakened or removed.
 
-import ./samples { april, canal_group }
+import ./samples { april, canal_group, measured, send }
 
 // Returns the name of the rule that `user_id` would break by this edit.
 fn broken_rule(before: State, user_id: Str, make_edit: fn(edit State)) -> Text? {
@@ -92,4 +92,19 @@ test "an edition never changes" {
   expect broken_rule(closed(), "sana", redate_edition) == "an edition never changes"
   expect broken_rule(closed(), "sana", state => state.editions.remove(("wheat", 1)))
     == "an edition never changes"
+}
+
+fn add_return(edit state: State) {
+  var group = canal_group()
+  send(edit group, "a", measured(900)) catch _ { panic("that's a valid result") }
+  state.groups.put(("wheat", "canal"), group)
+}
+
+test "a closed round can't take a return without a revision, or open again" {
+  expect broken_rule(planned(), "farid", add_return) is none
+  expect broken_rule(closed(), "farid", add_return)
+    == "a closed round's latest edition has its current figures"
+  expect broken_rule(closed(), "sana", state => {
+    _ = state.rounds.update("wheat", round => { round.is_closed = false })
+  }) == "a closed round stays as it closed"
 }

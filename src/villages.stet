@@ -7,6 +7,7 @@ import server/verbs { Verbs }
 import ./access
 import ./calendar { Date, Window }
 import ./code { Code }
+import ./editions
 import ./group { Group, Standing }
 import ./paging { Page }
 import ./state { database, FiledReport, State }
@@ -112,7 +113,7 @@ fn file_report(
       filed_at: tx.now,
     })
 
-    state.groups.put((id, group_code), group)
+    editions.save_group(edit state, id, group_code, group, village: code, now: tx.now)
     Created(view(group_code, group, at, round.window_days, today)).respond()
   })
 }
