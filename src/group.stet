@@ -127,6 +127,11 @@ fn Group.largest_vacancy(self) -> Size? {
 
 pub fn Group.places(self) -> List<Size> { List.filled_by(@holders.size, place => place) }
 
+// Whether the place needs a return that its holder has yet to send.
+pub fn Group.is_owed(self, place: Size) -> Bool {
+  @acres_of(place) > 0 and @holder(place).outcome is :awaited
+}
+
 // Whether the place needs a return that its holder can't give.
 pub fn Group.is_vacant(self, place: Size) -> Bool {
   @acres_of(place) > 0 and @holder(place).outcome is :missed | :not_sown
