@@ -22,6 +22,7 @@ pub fn add_routes(edit router: http.Router<Text>) {
     large => large.write("POST /rounds/:id/groups", add_group),
   )
   router.write("PATCH /rounds/:id/groups/:code", set_threshold)
+  router.write("DELETE /rounds/:id/groups/:code", remove_group)
   router.write("POST /rounds/:id/groups/:code/reserves", add_reserve)
 }
 
@@ -94,6 +95,20 @@ fn set_threshold(
     group.threshold = new.threshold_percent
     state.groups.put((id, code), group)
     http.json_of(200, view(code, group))
+  })
+}
+
+// This is for a group that was entered wrongly, so it's refused once fieldwork has begun there.
+fn remove_group(caller: SignedIn<Text>, request: Request, id: Str, code: Code) -> Response {
+  database.write(request, caller, (state, tx) => {
+    editions.check_open(access.round(state, tx.user_id, id, :plan), tx.now)
+    group = error.found(state.groups.get((id, code)))
+    if group.members.any(member => state.reports.count_under((id, member.village.code)) > 0) {
+      fail error.conflict("A village in the group has been reported on.", code: "group_has_reports")
+    }
+
+    state.groups.remove((id, code))
+    http.empty(204)
   })
 }
 

@@ -1,5 +1,5 @@
 import server/scenarios
-import ./bureau { group_of, listing, set_up, with_server }
+import ./bureau { group_of, listing, missed, set_up, with_server }
 
 with scenarios
 
@@ -42,5 +42,19 @@ test "a round and a group each have a size" {
       reply = sana.post(groups, group_of("g{number}", [listing("w{number}", 5)], []))
       expect reply.status() == if number <= 50 { 201 } else { 409 }
     }
+  })
+}
+
+test "a group can be removed and entered again, until it has a report or the round closes" {
+  with_server(() => {
+    okara = set_up("okara")
+    (sana, groups) = (okara.statistician, "{okara.round}/groups")
+    expect sana.delete("{groups}/barani").status() == 204
+    expect sana.post(groups, group_of("barani", [listing("x", 900)], [])).status() == 201
+
+    _ = okara.report("x", missed)
+    expect sana.delete("{groups}/barani").text_at("error") == "group_has_reports"
+    _ = sana.post("{okara.round}/close", "")
+    expect sana.delete("{groups}/canal").text_at("error") == "round_closed"
   })
 }
