@@ -22,6 +22,7 @@ test "a group is added once, has villages, and shares none" {
     okara = set_up("okara")
     (sana, groups, new) = (okara.statistician, "{okara.round}/groups", listing("new", 5))
     expect sana.post(groups, group_of("canal", [new], [])).text_at("error") == "group_exists"
+    expect okara.supervisor.post(groups, group_of("hill", [new], [])).status() == 403
     expect sana.post(groups, group_of("hill", [], [new])).status() == 400
     expect sana.post(groups, group_of("hill", [new], [new])).text_at("error") == "village_repeated"
     expect sana.post("{groups}/barani/reserves", listing("r1", 5)).text_at("error")

@@ -1,0 +1,56 @@
+// These tests find each route by themselves, including any that's added later.
+import server/access_test { Customer }
+import server/request_search
+import server/scenarios
+import ./bureau {
+  appoint, group_of, harvested, listing, log_in, missed, set_up, sign_up, wheat_round, with_server,
+}
+
+with scenarios
+
+// A district, with an open round and a closed one.
+fn set_up_district(name: Str) -> Customer {
+  (district, admin) = (set_up(name), log_in("admin"))
+  (spare, spare_id) = appoint("{name}-spare", "supervisor", [name])
+  _ = district.report("a", `{"type":"sowing","sown_on":"2026-11-15","acres":420}`)
+  _ = district.report("a", `{"type":"harvest_date","harvest_on":"2027-03-01"}`)
+  _ = district.report("b", missed)
+  _ = district.report("c", harvested(1000))
+  _ = district.report("y", `{"type":"not_sown"}`)
+
+  forgetful = sign_up("{name}-new").0
+  _ = forgetful.post("/password", "password={name}-new+passphrase&new_password=ripe+wheat", :form)
+
+  // The test knows a leak by the district's name, so these have it.
+  (sana, named) = (district.statistician, group_of(name, [listing(name, 5)], []))
+  gram = "/rounds/{sana.post("/rounds", wheat_round(name).replace("wheat", "gram")).text_at("id")}"
+  _ = sana.post("{gram}/groups", named)
+  _ = sana.post("{gram}/groups", group_of("typo", [listing("t", 5)], []))
+  _ = sana.delete("{gram}/groups/typo")
+  _ = sana.post("{gram}/close", "")
+  _ = district.supervisor.get("{gram}/editions")
+  _ = district.supervisor.get("{gram}/editions/1")
+  _ = sana.post("{district.round}/groups", named)
+
+  Customer {
+    people: [district.supervisor, district.field],
+    staff: [admin, district.statistician],
+    staff_only: ["/staff/*", "POST PATCH DELETE /rounds/* except /rounds/:id/villages/*"],
+    refused: [
+      (district.field, "/rounds/:id/* except /rounds/:id /rounds/:id/villages/*"),
+      (district.statistician, "/staff/*"),
+      (admin, "/rounds/*"),
+    ],
+    leavers: [(spare, admin.new_request("DELETE", "/staff/{spare_id}", ""))],
+  }
+}
+
+test "each route keeps districts and roles apart" {
+  set_time_limit(5m)
+  access_test.run(with_server, set_up_district)
+}
+
+test "no sequence of requests breaks a rule" (seed: request_search.Seed) {
+  set_time_limit(5m)
+  request_search.run(with_server, seed, set_up_district)
+}
