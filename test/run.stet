@@ -1,0 +1,124 @@
+// Runs the largest round that the limits allow through the built server, and checks that its
+// editions are really on the disk.
+import exec
+import json
+import settings
+import unix
+import web
+
+const group_count = 50
+const half_group = 250  // Half of a group's villages are sampled, and half are reserves.
+const password = "a long password"
+
+// Starts the server, and waits until it says that it's ready.
+fn start() -> exec.Child {
+  program = settings.program("PROGRAM") else panic("PROGRAM isn't set")
+  options = exec.Start {
+    output: :pipe,
+    error: :inherit,
+    settings: [
+      exec.EnvVar { name: "ADMIN_NAME", value: "admin" },
+      exec.EnvVar { name: "ADMIN_PASSWORD", value: password },
+    ],
+    overrides: exec.any_environment(),
+  }
+
+  :started(server) = exec.start(program, options) else panic("the server didn't start")
+  if Exec.stream(server, :output)?.next() is none { panic("the server didn't start") }
+  server
+}
+
+fn get(client: web.Client, path: Url) -> json.Doc {
+  client.request(path, web.Request { max_body: 64 << 20 }).json()
+}
+
+fn post(client: web.Client, path: Url, body: Str) -> json.Doc {
+  client.post(path, :json(body)).json()
+}
+
+// Joins or logs in, and returns the member's client and id.
+fn enter(path: Url, name: Str) -> (web.Client, Text) {
+  url = settings.url("URL") else panic("URL isn't set")
+  var client = web.Client { site: web.site(url) }
+  member = post(client, path, json.object().put("name", name).put("password", password).finish())
+  client.auth = web.bearer_from_secret(member.at("token").text(), url)
+  (client, member.at("id").text())
+}
+
+fn appoint(name: Str, posting: Str) -> web.Client {
+  (client, id) = enter("/join", name)
+  _ = enter("/login", "admin").0
+    .request("/staff/{id}", web.Request { method: "PUT", body: :json(posting) })
+  client
+}
+
+data Listing { code: Text, name: Text, acres: Int = 1_000_000, harvest_on: Text = "2999-12-31" }
+
+data Group is json.Json {
+  code: Text,
+  threshold_percent: Int = 100,
+  sampled: List<Listing>,
+  reserves: List<Listing>,
+}
+
+fn code_of(group: Int, village: Int) -> Text { "{group.zero_pad(20)}{village.zero_pad(20)}" }
+
+fn largest_group(number: Int) -> Group {
+  villages = List.filled_by(half_group * 2, at => Listing {
+    code: code_of(number, at),
+    name: "🌾".repeat(100),
+  })
+
+  Group {
+    code: number.zero_pad(40),
+    sampled: villages[..half_group],
+    reserves: villages[half_group..],
+  }
+}
+
+fn check_count(what: Literal, list: json.Doc, expected: Int) {
+  count = list.at("items").items().count()
+  if count != expected { panic("there are {count} {what}, and not {expected}") }
+}
+
+fn main() {
+  var server = start()
+  sana = appoint("sana", `{"role":"statistician"}`)
+  saima = appoint("saima", `{"role":"supervisor","districts":["okara"]}`)
+  round = post(
+    sana,
+    "/rounds",
+    `{"district":"okara","crop":"wheat","season":"rabi","window_days":365,"closes_on":"2999-12-31"}`,
+  )
+  id = round.at("id").text()
+  for group in 0..group_count {
+    _ = post(sana, "/rounds/{id}/groups", json.encode(largest_group(group)))
+  }
+
+  _ = post(sana, "/rounds/{id}/close", `{}`)
+
+  // Each group misses a harvest, and its reserve's late return makes a revision.
+  for group in 0..group_count {
+    _ = post(saima, "/rounds/{id}/villages/{code_of(group, 0)}/reports", `{"type":"missed"}`)
+    _ = post(
+      saima,
+      "/rounds/{id}/villages/{code_of(group, half_group)}/reports",
+      `{"type":"result","harvest_on":"2000-01-01","kg_per_acre":1000000}`,
+    )
+  }
+
+  _ = exec.stop(server, :kill, 0s)
+  server = start()
+  check_count("editions", get(saima, "/rounds/{id}/editions?limit=200"), group_count + 1)
+  check_count("villages", get(saima, "/rounds/{id}/villages"), group_count * half_group * 2)
+  check_count("returns owed", get(saima, "/rounds/{id}/chase-list"), group_count * (half_group - 1))
+  if get(saima, "/rounds/{id}/estimate").at("kg_per_acre").float() != 1_000_000.0 {
+    panic("the estimate is wrong")
+  }
+
+  // On Windows, :term is a kill.
+  stopped = exec.stop(server, :term, 10s)
+  if stopped is not :exited(0) and Process.system() is not :windows {
+    panic("the server didn't stop cleanly")
+  }
+}
