@@ -5,21 +5,27 @@ import ./code { Code }
 import ./group { Group }
 import ./state { Edition, Round, State }
 
-// The job that closes a round may run late, so this goes by the time too.
-fn is_open(round: Round, now: Moment) -> Bool {
-  not round.is_closed and now < calendar.end_of(round.closes_on)
-}
+fn is_past_last_day(round: Round, now: Moment) -> Bool { now >= calendar.end_of(round.closes_on) }
 
+// The job that closes a round may run late, so this goes by the time too.
 pub fn check_open(round: Round, now: Moment) {
-  if not is_open(round, now) {
+  if round.is_closed or is_past_last_day(round, now) {
     fail error.conflict("The round has closed.", code: "round_closed")
   }
 }
 
+fn round_of(state: State, round_id: Str) -> Round {
+  state.rounds.get(round_id) else panic("the caller has found the round")
+}
+
 pub fn close(edit state: State, round_id: Str, now: Moment) {
-  round = state.rounds.get(round_id) else panic("the caller has found the round")
-  state.rounds.put(round_id, Round { ..round, is_closed: true })
+  state.rounds.put(round_id, Round { ..round_of(state, round_id), is_closed: true })
   issue_if_changed(edit state, round_id, none, now)
+}
+
+pub fn close_if_due(edit state: State, round_id: Str, now: Moment) {
+  round = round_of(state, round_id)
+  if not round.is_closed and is_past_last_day(round, now) { close(edit state, round_id, now) }
 }
 
 // Saves a group after news of one of its villages. Once the round has closed, new figures go into
@@ -32,13 +38,10 @@ pub fn save_group(
   village: Code,
   now: Moment,
 ) {
-  round = state.rounds.get(round_id) else panic("the caller has found the round")
-  is_late = not is_open(round, now)
-
-  // What comes after the deadline stays out of the first edition, even if it beats the job.
-  if is_late and not round.is_closed { close(edit state, round_id, now) }
+  // What comes after the last day stays out of the first edition, even if it beats the job.
+  close_if_due(edit state, round_id, now)
   state.groups.put((round_id, code), group)
-  if is_late { issue_if_changed(edit state, round_id, village, now) }
+  if round_of(state, round_id).is_closed { issue_if_changed(edit state, round_id, village, now) }
 }
 
 fn issue_if_changed(edit state: State, round_id: Str, revised_for: Code?, now: Moment) {

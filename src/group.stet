@@ -74,6 +74,10 @@ pub fn Group.counts(self, at: Size) -> Bool {
 
 // A village that the estimate doesn't need, such as a reserve on standby, is never due or late.
 pub fn Group.status(self, at: Size, window: Window, today: time.Date) -> Status {
+  claim if result is :late {
+    time.days_between(@members[at].village.harvest_on, today) > window
+  }
+
   Member { village, place } = @members[at]
   is_needed = place is some(held) and @holders[held] == at and @acres_of(held) > 0
   if village.outcome is :awaited and not is_needed {
@@ -148,7 +152,8 @@ fn Member.can_stand_in(self, today: time.Date) -> Bool {
 
 // What no change to a group may do.
 spec fn follows(before: Group, after: Group) -> Bool {
-  after.holders.size == before.holders.size
+  after.threshold == before.threshold
+    and after.holders.size == before.holders.size
     and after.members.size >= before.members.size
     // No village moves to another place, or goes back on standby.
     and every at, member in before.members {

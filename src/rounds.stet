@@ -21,7 +21,7 @@ pub fn add_routes(edit router: http.Router<Text>) {
     () => jobs.when_due(
       database,
       state => state.rounds.times(it => it.closes),
-      (state, tx, id) => editions.close(edit state, id, tx.now),
+      (state, tx, id) => editions.close_if_due(edit state, id, tx.now),
     )
   )
 }

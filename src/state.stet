@@ -97,13 +97,15 @@ pub State is saved_state.Stored {
     is_statistician = before.postings.get(tx.user_id)?.role == :statistician
     sets_windows = rounds.all_changes(
       before.rounds,
-      (_, was, now) => is_statistician or closes_on_schedule(was, now, tx.now),
+      (_, earlier, later) => is_statistician or closes_on_schedule(earlier, later, tx.now),
     )
     sets_thresholds = groups.all_changes(
       before.groups,
-      (_, was, now) => is_statistician or was?.threshold == now?.threshold,
+      (_, earlier, later) => is_statistician or earlier?.threshold == later?.threshold,
     )
-    tx.guard_rule("only a statistician plans a round", sets_windows and sets_thresholds)
+    kept_planning =
+      tx.keeps_rule("only a statistician plans a round", sets_windows and sets_thresholds)
+    proved require kept_planning
 
     by_own_staff = reports.all_changes(before.reports, ((round_id, _, _), _, _) => {
       before.postings.get(tx.user_id) is some(posting)
@@ -111,20 +113,24 @@ pub State is saved_state.Stored {
         and posting.districts.has(round.district)
     })
 
-    tx.guard_rule("only a district's own staff report for it", by_own_staff)
-    tx.guard_rule("a filed report never changes", reports.all_old_rows(before.reports, _ => false))
+    kept_by_own_staff = tx.keeps_rule("only a district's own staff report for it", by_own_staff)
+    proved require kept_by_own_staff
+
+    reports_are_fixed = reports.all_old_rows(before.reports, _ => false)
+    kept_reports_are_fixed = tx.keeps_rule("a filed report never changes", reports_are_fixed)
+    proved require kept_reports_are_fixed
 
     editions_are_fixed = editions.all_old_rows(before.editions, _ => false)
     kept_editions_are_fixed = tx.keeps_rule("an edition never changes", editions_are_fixed)
     proved require kept_editions_are_fixed
 
+    stays_closed = rounds.all_old_rows(before.rounds, round => not round.is_closed)
+    kept_stays_closed = tx.keeps_rule("a closed round stays as it closed", stays_closed)
+    proved require kept_stays_closed
+
     is_current = rounds.all_changes(before.rounds, (id, _, _) => not after.needs_edition(id))
       and groups.all_changes(before.groups, ((id, _), _, _) => not after.needs_edition(id))
     tx.guard_rule("a closed round's latest edition has its current figures", is_current)
-    tx.guard_rule(
-      "a closed round stays as it closed",
-      rounds.all_old_rows(before.rounds, round => not round.is_closed),
-    )
   }
 }
 

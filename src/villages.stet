@@ -86,7 +86,9 @@ fn show(caller: SignedIn<Text>, request: Request, id: Str, code: Code) -> Villag
 
 // Returns the village's group, with its code, and the village's position in it.
 fn find(state: State, round_id: Str, code: Code) -> (Code, Group, Size) {
-  ((_, group_code), group) = error.found(state.groups.find(it => it.village, (round_id, code)))
+  ((in_round, group_code), group) =
+    error.found(state.groups.find(it => it.village, (round_id, code)))
+  if in_round != round_id { panic("a group is indexed under its own round") }
   at = group.find(code) else panic("the index says that it's in this group")
   (group_code, group, at)
 }
