@@ -28,3 +28,30 @@ SPEC.md leaves these open. Each has the answer that the program gives today.
 7. Only statisticians set windows and thresholds, and only a district's own staff report for it.
 
 ## Other rules
+- Days are Pakistan's (UTC+5). A return is in time through the last day of its window, which is 0 to
+  365 days after its harvest. Until field staff report a harvest date, the statistician's is used.
+- A later report of a kind corrects the earlier one. A corrected result keeps the day that it first
+  came. A result can't be withdrawn, and a crop that failed is a result of 0.
+- A sowing or a result can't be dated in the future, nor a harvest before its sowing. A harvest can
+  be reported missed before its date, since a farmer may cut early.
+- Reserves are called up in the order that they were listed, and the largest vacancy is filled first.
+  A reserve is passed over if it was missed or not sown, or if its harvest date has gone by with no
+  result. A vacancy is filled as soon as a reserve can fill it.
+- A reserve on standby may be reported on, but owes nothing and doesn't count. One that was called
+  up, and is then missed or not sown, is replaced in turn.
+- A missed village that hasn't been replaced can still send a result, which counts.
+- A sampled village that wasn't sown leaves the planted area, and calls up no reserve.
+- A return closes its own acres of its group's gap, or the whole gap if that's less. On the chase
+  list, a tie goes to the earlier due date and then the village's code. Crops that are still growing
+  are listed too, and returns from groups that have met their thresholds come last.
+- Changing an open round's window marks all its returns afresh, including those already received.
+- Once a round has closed, its window, groups and thresholds are fixed. It still takes reports and
+  new reserves. Any of those that changes the figures creates a revision, and no other does. A
+  corrected area can make a revision provisional after a final edition.
+- Acres, yields and thresholds have two decimal places. A coverage percentage is shown rounded down,
+  and a mean yield is rounded half up.
+- Codes are 1 to 40 lower-case letters, digits or hyphens. A village's name may be in any script.
+- A round has at most 50 groups of 500 villages, a village at most a million acres and a million kg
+  an acre, and dates are in the years 2000 to 2999.
+- Anyone may make an account, which can see nothing until an admin appoints it. Someone who forgets
+  their password makes another, and the admin moves their posting to it.
