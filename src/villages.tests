@@ -74,3 +74,14 @@ test "a report needs a village in the round, and figures that are in range" {
     expect okara.report("a", `{"type":"harvest_date","harvest_on":"9999-12-31"}`).status() == 400
   })
 }
+
+test "a longer window marks returns afresh" {
+  with_server(() => {
+    okara = set_up("okara")
+    wait(day * 5)
+    expect okara.report("a", harvested(900)).text_at("status") == "received_late"
+    _ = okara.statistician.patch(okara.round, `{"window_days":5}`)
+    expect okara.field.get("{okara.round}/villages/a").text_at("status") == "received"
+    expect okara.field.get("{okara.round}/villages/b").text_at("status") == "due"
+  })
+}
