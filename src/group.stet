@@ -109,7 +109,6 @@ fn Group.call_up_reserves(edit self, today: time.Date) {
   claim follows(old self, self) and uses_its_reserves(self, today)
 
   for at in 0..@members.size {
-    invariant @members.size == (old @members).size and follows(old self, self)
     invariant every earlier in 0..at { not @members[earlier].can_stand_in(today) }
 
     if not @members[at].can_stand_in(today) { continue }
