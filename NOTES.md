@@ -44,6 +44,8 @@ SPEC.md leaves these open. Each has the answer that the program gives today.
 - A return closes its own acres of its group's gap, or the whole gap if that's less. On the chase
   list, a tie goes to the earlier due date and then the village's code. Crops that are still growing
   are listed too, and returns from groups that have met their thresholds come last.
+- `needs_reserve` is also ordered by the gap that each entry would close. There a tie goes to the
+  group's code, and then to the order in which the sample was listed.
 - Changing an open round's window marks all its returns afresh, including those already received.
 - Once a round has closed, its window, groups and thresholds are fixed. It still takes reports and
   new reserves. Any of those that changes the figures creates a revision, and no other does. A

@@ -1,171 +1,269 @@
-// Compares the server with a plain model of SPEC.md and NOTES.md, which calls none of its code.
-import server/scenarios { day, kill, start, wait }
-import ./bureau { District, harvested, listing, log_in, missed, set_up, with_server }
+// A plain model of SPEC.md and NOTES.md, which calls none of the server's code. It works out what
+// each reply should be, and comparison.tests holds the server to that.
+import json { Json }
+import time
 
-type Crop = awaited | bare | lost | measured
+// Acres, yields and percentages. The model works in whole hundredths of each.
+pub type Figure = Decimal(2)
 
-// `stands_for` is the position of a sampled village, for as long as this one holds its place.
-data Row {
+// Days are counted from the end of February 2027.
+pub fn date(day: Int) -> Text {
+  "{time.Date.of(2027, 2, 28)?.plus_days(day) else panic("that day is in this century")}"
+}
+
+pub type Crop = awaited | bare | lost | measured(kg: Int, received_day: Int)
+
+// `stands_for` is the position of the sampled village whose place this one holds, or once held.
+pub data Row {
   code: Text,
   group: Text,
   acres: Int,
-  stands_for: Int?,
-  harvest_day: Int = 2,
+  harvest_day: Int,
+  stands_for: Int? = none,
+  is_replaced: Bool = false,
+  sown_day: Int? = none,
   crop: Crop = :awaited,
 }
 
-// What an edition says of one group.
-data Totals { planted: Int, covered: Int, returns: Int }
+fn Row.is_active(self) -> Bool { @stands_for is not none and not @is_replaced }
 
-// Days are counted from the end of February.
-data Model { rows: List<Row>, today: Int = 1, editions: List<List<Totals>> = [] }
-
-const groups: List<Text> = ["barani", "canal"]
-
-fn Model.new() -> Model {
-  Model {
-    rows: [
-      Row { code: "a", group: "canal", acres: 500, stands_for: 0 },
-      Row { code: "b", group: "canal", acres: 300, stands_for: 1 },
-      Row { code: "c", group: "canal", acres: 200, stands_for: 2 },
-      Row { code: "x", group: "barani", acres: 90, stands_for: 3 },
-      Row { code: "y", group: "barani", acres: 10, stands_for: 4 },
-      Row { code: "r1", group: "canal", acres: 10, stands_for: none },
-    ],
-  }
+fn Row.kg(self) -> Int? {
+  if @crop is :measured(kg, _) { kg } else { none }
 }
 
+fn Row.is_spare(self, today: Int) -> Bool {
+  @stands_for is none and (@kg() is not none or (@crop is :awaited and today <= @harvest_day))
+}
+
+pub data Model {
+  rows: List<Row> = [],
+  thresholds: Map<Text, Int> = Map(),  // by group
+  window: Int,
+  last_day: Int,
+  today: Int = 1,
+  editions: List<Edition> = [],  // The newest comes first.
+}
+
+pub fn Model.is_closed(self) -> Bool { not @editions.is_empty() }
+
 fn Model.weight(self, row: Row) -> Int {
-  sampled = @rows[row.stands_for else return 0]
+  if not row.is_active() { return 0 }
+  sampled = @rows[row.stands_for else panic("it's active")]
   if sampled.crop is :bare { 0 } else { sampled.acres }
 }
 
-fn Model.totals(self, group: Str) -> Totals {
-  active = @rows.filter(row => row.group == group and row.stands_for is not none)
-  measured = active.filter(row => row.crop is :measured)
-  Totals {
-    planted: active.sum(row => @weight(row)),
-    covered: measured.sum(row => @weight(row)),
-    returns: measured.size,
+fn Model.is_vacancy(self, row: Row) -> Bool { @weight(row) > 0 and row.crop is :bare | :lost }
+
+// ## Changes
+
+pub type News =
+  | sown(day: Int, acres: Int)
+  | not_sown
+  | ripens(day: Int)
+  | cut(day: Int, kg: Int)
+  | missed
+
+// Takes in news of a village, or returns the code of its refusal.
+pub fn Model.hear(edit self, at: Int, news: News) -> Text? {
+  today = @today
+  edit row = @rows[at]
+  if row.kg() is not none and news is :not_sown | :ripens(_) | :missed { return "already_returned" }
+  if row.crop is :bare and news is :ripens(_) | :cut(_, _) | :missed { return "not_sown" }
+  if news is :sown(day, _) | :cut(day, _) and day > today { return "future_date" }
+
+  var next = copy row
+  match news {
+    :sown(day, acres) => {
+      (next.sown_day, next.acres) = (day, acres)
+      if row.crop is :bare { next.crop = :awaited }
+    }
+    :not_sown => (next.sown_day, next.crop) = (none, :bare)
+    :ripens(day) => next.harvest_day = day
+    :cut(day, kg) => {
+      first_came = if row.crop is :measured(_, received_day) { received_day } else { today }
+      (next.harvest_day, next.crop) = (day, :measured(kg, first_came))
+    }
+    :missed => next.crop = :lost
   }
+
+  if next.sown_day is some(day) and day > next.harvest_day { return "harvest_before_sowing" }
+  row = next
+  @settle(@rows[at].code)
+  none
 }
 
-// Every area here is a multiple of 10, so 80% of it is exact.
-fn Totals.gap(self) -> Int { max(@planted * 8 / 10 - @covered, 0) }
-
-fn Model.closes(self, row: Row) -> Int { min(@weight(row), @totals(row.group).gap()) }
-
-fn Model.settle(edit self) {
+// Calls up reserves after news of this village, and issues a revision if one is owed.
+pub fn Model.settle(edit self, village: Text) {
   by_size = List
     .filled_by(@rows.size, at => at)
     .sorted_by(at => (-@weight(@rows[at]), @rows[at].stands_for else 0))
   for at in by_size {
     row = @rows[at]
-    if @weight(row) == 0 or row.crop is :awaited | :measured { continue }
+    if not @is_vacancy(row) { continue }
     reserve =
       @rows.find_where(other => other.group == row.group and other.is_spare(@today)) else continue
     @rows[reserve].stands_for = row.stands_for
-    @rows[at] = Row { ..row, stands_for: none, group: "" }  // It's out of the survey for good.
+    @rows[at].is_replaced = true
   }
 
-  figures = groups.map(group => @totals(group))
-  if @today > 10 and @editions.last() != figures { @editions.push(figures) }
+  if @is_closed() and @editions[0].estimate != @estimate() { @issue(village) }
 }
 
-fn Row.is_spare(self, today: Int) -> Bool {
-  @stands_for is none and (@crop is :measured or (@crop is :awaited and today <= @harvest_day))
+pub fn Model.issue(edit self, revised_for: Text?) {
+  @editions.insert(0, Edition { number: @editions.size + 1, revised_for, estimate: @estimate() })
 }
 
-type Action =
-  | measure(u8)
-  | miss(u8)
-  | leave_bare(u8)
-  | sow(u8, u8)
-  | add_reserve(Bool)
-  | wait
-  | crash
+// ## Replies
 
-type Actions = List<Action> where it.size <= 24
-
-// Takes the action in the model, and on the server.
-fn Model.take_action(edit self, action: Action, edit okara: District) {
-  match action {
-    :measure(pick) => @report(okara, pick, harvested(1000), :measured, unless: [:bare])
-    :miss(pick) => @report(okara, pick, missed, :lost, unless: [:bare, :measured])
-    :leave_bare(pick) => @report(okara, pick, `{"type":"not_sown"}`, :bare, unless: [:measured])
-    :sow(pick, tens) => {
-      edit row = @rows[Int(pick) % @rows.size]
-      row.acres = (Int(tens) + 1) * 10
-      if row.crop is :bare { row.crop = :awaited }
-      sowing =
-        `{"type":"sowing","sown_on":"2026-11-15","acres":ACRES}`.replace("ACRES", "{row.acres}")
-      expect okara.report(row.code, sowing).status() == 201
-    }
-    :add_reserve(is_canal) => {
-      (code, group) = ("r{@rows.size}", if is_canal { "canal" } else { "barani" })
-      @rows.push(Row { code, group, acres: 10, stands_for: none, harvest_day: 21 })
-      reserve = listing(code, 10).replace("03-02", "03-21")
-      expect okara.statistician.post("{okara.round}/groups/{group}/reserves", reserve).status()
-        == 201
-    }
-    :wait => {
-      @today += 10
-      wait(day * 10, jumps: 2)
-      okara.field = log_in(okara.field.name)
-      okara.statistician = log_in(okara.statistician.name)
-    }
-    :crash => {
-      kill()
-      start([])
-    }
-  }
-
-  @settle()
+pub data GroupFigures {
+  group: Text,
+  threshold_percent: Figure,
+  covered_percent: Figure?,
+  planted_acres: Figure,
+  covered_acres: Figure,
+  gap_acres: Figure,
+  returns: Int,
+  kg_per_acre: Figure?,
 }
 
-fn Model.report(edit self, okara: District, pick: u8, report: Str, crop: Crop, unless: [Crop]) {
-  edit row = @rows[Int(pick) % @rows.size]
-  is_refused = unless.has(row.crop)
-  expect okara.report(row.code, report).status() == if is_refused { 409 } else { 201 }
-  if not is_refused { row.crop = crop }
+pub data Estimate { grade: Text, kg_per_acre: Figure?, groups: List<GroupFigures> }
+pub Estimate is Json
+
+pub data Edition { number: Int, revised_for: Text?, estimate: Estimate }
+pub Edition is Json
+
+// The mean of each (weight, yield), rounded half up.
+fn mean(items: [(Int, Int)]) -> Figure? {
+  (weight, total) = (items.sum(item => item.0), items.sum(item => item.0 * item.1))
+  if weight == 0 { none } else { Figure.units((2 * total + weight) / (2 * weight)) }
 }
 
-fn Model.expect_chase_list(self, okara: District) {
-  owed = @rows.filter(row => row.crop is :awaited and @weight(row) > 0)
-  listed = okara.statistician.get("{okara.round}/chase-list")
-  expect listed.int_at("items.size") == owed.size
-  for at, row in owed.sorted_by(it => (-@closes(it), it.harvest_day, it.code[..])) {
-    expect listed.text_at("items.{at}.village") == row.code
-    expect listed.json_at("items.{at}.closes_gap_acres") == "{@closes(row)}.00"
+fn Model.figures(self, group: Text) -> GroupFigures {
+  active = @rows.filter(row => row.group == group and row.is_active())
+  returns = active.filter_map(row => row.kg().map(kg => (@weight(row), kg)))
+  (planted, covered) = (active.sum(row => @weight(row)), returns.sum(item => item.0))
+  shortfall = planted * @thresholds[group] - covered * 100_00
+  GroupFigures {
+    group,
+    threshold_percent: Figure.units(@thresholds[group]),
+    covered_percent: if planted == 0 { none } else { Figure.units(covered * 100_00 / planted) },
+    planted_acres: Figure.units(planted),
+    covered_acres: Figure.units(covered),
+    gap_acres: Figure.units(if shortfall > 0 { (shortfall + 99_99) / 100_00 } else { 0 }),
+    returns: returns.size,
+    kg_per_acre: mean(returns),
   }
 }
 
-fn Model.expect_editions(self, okara: District) {
-  listed = okara.statistician.get("{okara.round}/editions")
-  expect listed.int_at("items.size") == @editions.size
-  for at, edition in @editions.reversed() {
-    is_final =
-      edition.all(totals => totals.gap() == 0) and edition.any(totals => totals.covered > 0)
-    expect listed.text_at("items.{at}.estimate.grade")
-      == if is_final { "final" } else { "provisional" }
-    for group, totals in edition {
-      path = "items.{at}.estimate.groups.{group}"
-      expect listed.json_at("{path}.planted_acres") == "{totals.planted}.00"
-      expect listed.json_at("{path}.covered_acres") == "{totals.covered}.00"
-      expect listed.int_at("{path}.returns") == totals.returns
-    }
+pub fn Model.estimate(self) -> Estimate {
+  groups = @thresholds.keys().sorted().map(group => @figures(group))
+  is_final = groups.all(it => it.gap_acres == 0) and groups.any(it => it.covered_acres > 0)
+  yields = groups.filter_map(it => it.kg_per_acre.map(kg => (it.planted_acres.units, kg.units)))
+  Estimate {
+    grade: if is_final { "final" } else { "provisional" },
+    kg_per_acre: mean(yields),
+    groups,
   }
 }
 
-test "the server agrees with a plain model" (while_open: Actions, once_closed: Actions)
-    with scenarios {
-  set_time_limit(5m)
-  with_server(() => {
-    var okara = set_up("okara"), model = Model()
-    for action in while_open + [Action.wait] + once_closed {
-      model.take_action(action, edit okara)
-      model.expect_chase_list(okara)
-      model.expect_editions(okara)
-    }
-  })
+fn Model.status(self, row: Row) -> Text {
+  due_day = row.harvest_day + @window
+  match row.crop {
+    :bare => "not_sown"
+    :lost => "missed"
+    :measured(_, day) => if day <= due_day { "received" } else { "received_late" }
+    :awaited if @weight(row) == 0 => "not_needed"
+    :awaited if @today < row.harvest_day => "growing"
+    :awaited => if @today <= due_day { "due" } else { "late" }
+  }
+}
+
+pub data Village {
+  code: Text,
+  group: Text,
+  standing: Text,
+  stands_for: Text?,
+  replaced_by: Text?,
+  status: Text,
+  counts: Bool,
+  acres: Figure,
+  sown_on: Text?,
+  harvest_on: Text,
+  due_on: Text,
+  kg_per_acre: Figure?,
+}
+
+pub Village is Json
+
+pub fn Model.village(self, at: Int) -> Village {
+  row = @rows[at]
+  holder = @rows.first_where(other => other.is_active() and other.stands_for == row.stands_for)
+  Village {
+    code: row.code,
+    group: row.group,
+    standing: if row.is_active() {
+      "active"
+    } else if row.is_replaced {
+      "replaced"
+    } else {
+      "standby"
+    },
+    stands_for: if row.stands_for is some(sampled) and sampled != at {
+      @rows[sampled].code
+    } else {
+      none
+    },
+    replaced_by: if row.is_replaced { holder?.code } else { none },
+    status: @status(row),
+    counts: row.is_active() and row.kg() is not none,
+    acres: Figure.units(if row.crop is :bare { 0 } else { row.acres }),
+    sown_on: row.sown_day.map(date),
+    harvest_on: date(row.harvest_day),
+    due_on: date(row.harvest_day + @window),
+    kg_per_acre: row.kg().map(kg => Figure.units(kg)),
+  }
+}
+
+pub fn Model.villages(self) -> List<Village> {
+  List.filled_by(@rows.size, at => @village(at)).sorted_by(village => village.group[..])
+}
+
+pub data ChaseEntry {
+  village: Text,
+  group: Text,
+  status: Text,
+  due_on: Text,
+  acres: Figure,
+  closes_gap_acres: Figure,
+  holds_up_estimate: Bool,
+}
+
+pub data ChaseList { items: List<ChaseEntry>, needs_reserve: List<ChaseEntry> }
+pub ChaseList is Json
+
+fn Model.closes(self, row: Row) -> Int { min(@weight(row), @figures(row.group).gap_acres.units) }
+
+fn Model.chase_entry(self, row: Row) -> ChaseEntry {
+  ChaseEntry {
+    village: row.code,
+    group: row.group,
+    status: @status(row),
+    due_on: date(row.harvest_day + @window),
+    acres: Figure.units(@weight(row)),
+    closes_gap_acres: Figure.units(@closes(row)),
+    holds_up_estimate: @figures(row.group).gap_acres > 0,
+  }
+}
+
+pub fn Model.chase_list(self) -> ChaseList {
+  owed = @rows
+    .filter(row => row.crop is :awaited and @weight(row) > 0)
+    .sorted_by(row => (-@closes(row), row.harvest_day, row.code[..]))
+  vacant = @rows
+    .filter(row => @is_vacancy(row))
+    .sorted_by(row => (-@closes(row), row.group[..], row.stands_for else 0))
+  ChaseList {
+    items: owed.map(row => @chase_entry(row)),
+    needs_reserve: vacant.map(row => @chase_entry(row)),
+  }
 }
