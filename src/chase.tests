@@ -29,4 +29,14 @@ test "reserves are chased in place of missed villages, and a place that's left o
   expect summary(vacancies([("canal", canal)])) == "c=200"
 }
 
+test "vacancies are in order of the gap that each would close, and not of their size" {
+  var canal = Group(60, [listed("a", 500), listed("b", 300), listed("c", 200)])
+  var barani = Group(100, [listed("x", 5), listed("y", 150), listed("z", 7)])
+  for code in ["b", "c"] { send(edit canal, code, :missed) }
+  for code in ["x", "y"] { send(edit barani, code, :missed) }
+  send(edit canal, "a", measured(900))
+  send(edit barani, "z", :not_sown)
+  expect summary(vacancies([("barani", barani), ("canal", canal)])) == "y=150 b=100 c=100 x=5"
+}
+
 expect list([]).is_empty()

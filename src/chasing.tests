@@ -11,6 +11,8 @@ test "a supervisor sees which late returns are holding up the estimate" with sce
     listed = okara.supervisor.get("{okara.round}/chase-list")
     expect listed.int_at("items.size") == 2
     expect listed.text_at("items.0.village") == "x" and listed.text_at("items.0.status") == "late"
+    expect listed.text_at("items.0.name") == "چک x"
+    expect listed.text_at("items.0.due_on") == "2027-03-05"
     expect listed.json_at("items.0.closes_gap_acres") == "80.00"
     expect listed.json_at("items.0.holds_up_estimate") == "true"
     expect listed.text_at("items.1.village") == "c"
