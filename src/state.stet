@@ -68,11 +68,53 @@ pub State is store.Tables
 pub const database = saved_state.Database<State>.new()
 
 pub fn State.groups_of(self, round_id: Str) -> List<(Code, Group)> {
-  @groups.all().under(round_id).map(row => (row.key().1, row.value()))
+  // It has every saved group of the round, each once, and no other.
+  claim every (code, group) in result { @groups.row((round_id, code)) == group }
+  claim every code: Code {
+    if @groups.row((round_id, code)) is not none {
+      any entry in result { entry.0 == code }
+    }
+  }
+
+  claim result.all_distinct(entry => entry.0)
+
+  keys = @groups.all().under(round_id).keys()
+  keys.map(key => (key.1, @groups.get(key) else panic("the walk has just found it")))
 }
 
 pub fn State.estimate(self, round_id: Str) -> Estimate {
+  claim @has_figures(round_id, result)
+
   Estimate(@groups_of(round_id).map(((code, group)) => Coverage(code, group)))
+}
+
+// Whether the estimate is the right one for the round's saved groups, with each of them once.
+pub spec fn State.has_figures(self, round_id: Str, estimate: Estimate) -> Bool {
+  (every listed in estimate.groups {
+    @groups.row((round_id, listed.group)) is some(group) and listed.describes(group)
+  })
+    and (every code: Code {
+      if @groups.row((round_id, code)) is not none {
+        any listed in estimate.groups { listed.group == code }
+      }
+    })
+    and estimate.groups.all_distinct(listed => listed.group)
+    and estimate.is_graded_rightly()
+    and estimate.has_mean_yield()
+}
+
+// A saved group that's short of its threshold keeps the district provisional, whatever the others
+// do.
+pub proof fn final_means_every_saved_group(
+  state: State,
+  round_id: Str,
+  estimate: Estimate,
+  code: Code,
+) {
+  require state.has_figures(round_id, estimate), estimate.grade is :final
+  claim if state.groups.row((round_id, code)) is some(group) {
+    coverage.covered_in(group) * 100_00 >= coverage.planted_in(group) * group.threshold.units
+  }
 }
 
 pub fn State.latest_edition(self, round_id: Str) -> Edition? {
