@@ -172,7 +172,21 @@ pub State is saved_state.Stored {
 
     is_current = rounds.all_changes(before.rounds, (id, _, _) => not after.needs_edition(id))
       and groups.all_changes(before.groups, ((id, _), _, _) => not after.needs_edition(id))
-    tx.guard_rule("a closed round's latest edition has its current figures", is_current)
+    kept_current =
+      tx.keeps_rule("a closed round's latest edition has its current figures", is_current)
+    proved require kept_current
+
+    are_in_order = editions.all_changes(before.editions, ((id, number), _, _) => {
+      rounds.get(id)?.is_closed == true
+        and before.editions.count_under(id) < number <= editions.count_under(id)
+    })
+
+    kept_in_order = tx.keeps_rule("a closed round's editions are numbered in order", are_in_order)
+    proved require kept_in_order
+
+    if not tx.skips_proof {
+      proved require issues_true_figures(before, after)
+    }
   }
 }
 
@@ -181,4 +195,18 @@ fn closes_on_schedule(before: Round?, after: Round?, now: Moment) -> Bool {
   before is some(round)
     and now >= calendar.end_of(round.closes_on)
     and after == Round { ..round, is_closed: true }
+}
+
+// A first edition has the figures from before the change that closed its round, so it leaves out
+// any late news in that change. A revision has those from after its change.
+spec fn issues_true_figures(before: State, after: State) -> Bool {
+  every key: (Text, Int) {
+    if before.editions.row(key) is none and after.editions.row(key) is some(edition) {
+      if edition.revised_for is none {
+        before.has_figures(key.0, edition.estimate)
+      } else {
+        after.has_figures(key.0, edition.estimate)
+      }
+    }
+  }
 }

@@ -72,15 +72,15 @@ test "only a district's own staff report for it, and a filed report never change
     == "a filed report never changes"
 }
 
+fn mark_closed(edit state: State) {
+  _ = state.rounds.update("wheat", round => { round.is_closed = true })
+}
+
 // The same, once the round has closed.
 fn closed() -> State {
   var state = planned()
-  _ = state.rounds.update("wheat", round => { round.is_closed = true })
-  state.editions.insert(("wheat", 1), Edition {
-    issued_at: Moment.epoch(),
-    estimate: state.estimate("wheat"),
-  })
-
+  mark_closed(edit state)
+  issue(edit state, 1)
   state
 }
 
@@ -92,6 +92,23 @@ test "an edition never changes" {
   expect broken_rule(closed(), "sana", redate_edition) == "an edition never changes"
   expect broken_rule(closed(), "sana", state => state.editions.remove(("wheat", 1)))
     == "an edition never changes"
+}
+
+fn issue(edit state: State, number: Int) {
+  edition = Edition { issued_at: Moment.epoch(), estimate: state.estimate("wheat") }
+  state.editions.insert(("wheat", number), edition)
+}
+
+test "a round gets an edition as it closes, and none before that or out of order" {
+  in_order = "a closed round's editions are numbered in order"
+  expect broken_rule(planned(), "sana", state => issue(edit state, 1)) == in_order
+  expect broken_rule(closed(), "sana", state => issue(edit state, each(0, 3))) == in_order
+  expect broken_rule(planned(), "sana", mark_closed)
+    == "a closed round's latest edition has its current figures"
+  expect broken_rule(planned(), "sana", state => {
+    mark_closed(edit state)
+    issue(edit state, 1)
+  }) is none
 }
 
 fn add_return(edit state: State) {
