@@ -1,6 +1,7 @@
 // Closing a round, which issues its first edition, and revising it afterward.
 import error
 import ./calendar
+import ./coverage
 import ./code { Code }
 import ./group { Group }
 import ./state { Edition, Round, State }
@@ -24,6 +25,10 @@ pub fn close(edit state: State, round_id: Str, now: Moment) {
 }
 
 pub fn close_if_due(edit state: State, round_id: Str, now: Moment) {
+  claim every id: Text {
+    if (old state).is_up_to_date_on(id) { state.is_up_to_date_on(id) }
+  }
+
   round = round_of(state, round_id)
   if not round.is_closed and is_past_last_day(round, now) { close(edit state, round_id, now) }
 }
@@ -38,15 +43,55 @@ pub fn save_group(
   village: Code,
   now: Moment,
 ) {
+  claim every id: Text {
+    if (old state).is_up_to_date_on(id) { state.is_up_to_date_on(id) }
+  }
+
+  claim if (old state).is_up_to_date_on(round_id)
+      and state.rounds.row(round_id)?.is_closed == true
+      and (old state).groups.row((round_id, code)) is some(earlier)
+      and coverage.returns_in(group) != coverage.returns_in(earlier) {
+    latest = state.editions.count_in(:under(round_id))
+    latest > (old state).editions.count_in(:under(round_id))
+      and latest <= Int.max_value()
+      and state.editions.row((round_id, latest))?.revised_for == village
+  }
+
   // What comes after the last day stays out of the first edition, even if it beats the job.
   close_if_due(edit state, round_id, now)
+  spec settled = state
   state.groups.put((round_id, code), group)
+  proof a_new_return_outdates(settled, state, round_id, code)
   if round_of(state, round_id).is_closed { issue_if_changed(edit state, round_id, village, now) }
 }
 
 fn issue_if_changed(edit state: State, round_id: Str, revised_for: Code?, now: Moment) {
+  claim if not (old state).has_current_edition(round_id) {
+    latest = state.editions.count_in(:under(round_id))
+    latest > (old state).editions.count_in(:under(round_id))
+      and latest <= Int.max_value()
+      and state.editions.row((round_id, latest)) is some(edition)
+      and edition.revised_for == revised_for
+  }
+
+  claim if state.rounds.row(round_id)?.is_closed == true { state.is_up_to_date_on(round_id) }
+  claim every id: Text {
+    if id != round_id and (old state).is_up_to_date_on(id) { state.is_up_to_date_on(id) }
+  }
+
   estimate = state.estimate(round_id)
   if state.latest_edition(round_id)?.estimate == estimate { return }
   number = state.editions.count_under(round_id) + 1
   state.editions.insert((round_id, number), Edition { issued_at: now, revised_for, estimate })
+}
+
+// The edition that was current can't be once a group has a different number of returns.
+proof fn a_new_return_outdates(before: State, after: State, round_id: Str, code: Code) {
+  require identical(after.editions, before.editions)
+  claim if before.has_current_edition(round_id)
+      and before.groups.row((round_id, code)) is some(earlier)
+      and after.groups.row((round_id, code)) is some(later)
+      and coverage.returns_in(later) != coverage.returns_in(earlier) {
+    not after.has_current_edition(round_id)
+  }
 }

@@ -1,4 +1,6 @@
 // The stored data, and the rules that every change to it follows.
+part edition_rules
+
 import server/saved_state { Tx }
 import server/store
 import ./calendar { Date, Window }
@@ -88,42 +90,8 @@ pub fn State.estimate(self, round_id: Str) -> Estimate {
   Estimate(@groups_of(round_id).map(((code, group)) => Coverage(code, group)))
 }
 
-// Whether the estimate is the right one for the round's saved groups, with each of them once.
-pub spec fn State.has_figures(self, round_id: Str, estimate: Estimate) -> Bool {
-  (every listed in estimate.groups {
-    @groups.row((round_id, listed.group)) is some(group) and listed.describes(group)
-  })
-    and (every code: Code {
-      if @groups.row((round_id, code)) is not none {
-        any listed in estimate.groups { listed.group == code }
-      }
-    })
-    and estimate.groups.all_distinct(listed => listed.group)
-    and estimate.is_graded_rightly()
-    and estimate.has_mean_yield()
-}
-
-// A saved group that's short of its threshold keeps the district provisional, whatever the others
-// do.
-pub proof fn final_means_every_saved_group(
-  state: State,
-  round_id: Str,
-  estimate: Estimate,
-  code: Code,
-) {
-  require state.has_figures(round_id, estimate), estimate.grade is :final
-  claim if state.groups.row((round_id, code)) is some(group) {
-    coverage.covered_in(group) * 100_00 >= coverage.planted_in(group) * group.threshold.units
-  }
-}
-
 pub fn State.latest_edition(self, round_id: Str) -> Edition? {
   @editions.get((round_id, @editions.count_under(round_id)))
-}
-
-fn State.needs_edition(self, round_id: Str) -> Bool {
-  @rounds.get(round_id)?.is_closed == true
-    and @latest_edition(round_id)?.estimate != @estimate(round_id)
 }
 
 pub State is saved_state.Stored {
@@ -184,8 +152,21 @@ pub State is saved_state.Stored {
     kept_in_order = tx.keeps_rule("a closed round's editions are numbered in order", are_in_order)
     proved require kept_in_order
 
+    // This looks at the villages and not at any estimate, so it would catch a slip in those.
+    revises = groups.all_changes(before.groups, ((id, _), earlier, later) => {
+      before.is_open(id, tx.now)
+        or not gains_return(earlier, later)
+        or is_revised(before, after, id)
+    })
+
+    tx.guard_rule("a late return that counts creates a revision", revises)
+
     if not tx.skips_proof {
       proved require issues_true_figures(before, after)
+
+      // A new server is up to date, and each change keeps it so.
+      proved require if before.is_up_to_date() { after.is_up_to_date() }
+      proved require if before.is_up_to_date() { revises }
     }
   }
 }
@@ -197,16 +178,8 @@ fn closes_on_schedule(before: Round?, after: Round?, now: Moment) -> Bool {
     and after == Round { ..round, is_closed: true }
 }
 
-// A first edition has the figures from before the change that closed its round, so it leaves out
-// any late news in that change. A revision has those from after its change.
-spec fn issues_true_figures(before: State, after: State) -> Bool {
-  every key: (Text, Int) {
-    if before.editions.row(key) is none and after.editions.row(key) is some(edition) {
-      if edition.revised_for is none {
-        before.has_figures(key.0, edition.estimate)
-      } else {
-        after.has_figures(key.0, edition.estimate)
-      }
-    }
-  }
+fn State.is_open(self, round_id: Str, now: Moment) -> Bool {
+  @rounds.get(round_id) is some(round)
+    and not round.is_closed
+    and now < calendar.end_of(round.closes_on)
 }

@@ -4,9 +4,14 @@
 import ./samples { april, canal_group, measured, send }
 
 // Returns the name of the rule that `user_id` would break by this edit.
-fn broken_rule(before: State, user_id: Str, make_edit: fn(edit State)) -> Text? {
+fn broken_rule(
+  before: State,
+  user_id: Str,
+  make_edit: fn(edit State),
+  now: Moment = Moment.epoch(),
+) -> Text? {
   role = if user_id == "admin" { admin_role } else { 0 }
-  var after = copy before, tx = saved_state.fake_tx(user_id, Moment.epoch(), role)
+  var after = copy before, tx = saved_state.fake_tx(user_id, now, role)
   make_edit(edit after)
   saved_state.run_rules(before, after, edit tx)
   tx.broken_rule.map(broken => copy Str(broken.text()))
@@ -94,8 +99,8 @@ test "an edition never changes" {
     == "an edition never changes"
 }
 
-fn issue(edit state: State, number: Int) {
-  edition = Edition { issued_at: Moment.epoch(), estimate: state.estimate("wheat") }
+fn issue(edit state: State, number: Int, revised_for: Code? = none) {
+  edition = Edition { issued_at: Moment.epoch(), revised_for, estimate: state.estimate("wheat") }
   state.editions.insert(("wheat", number), edition)
 }
 
@@ -124,4 +129,25 @@ test "a closed round can't take a return without a revision, or open again" {
   expect broken_rule(closed(), "sana", state => {
     _ = state.rounds.update("wheat", round => { round.is_closed = false })
   }) == "a closed round stays as it closed"
+}
+
+const deadline = calendar.end_of(april(20))
+
+test "a late return makes a revision, even if no estimate shows the need" {
+  revision = "a late return that counts creates a revision"
+  expect broken_rule(closed(), "farid", state => {
+    add_return(edit state)
+    issue(edit state, 2, revised_for: "a")
+  }) is none
+
+  // The last day has ended, and the job has yet to close the round.
+  expect broken_rule(planned(), "farid", add_return, now: deadline - 1ms) is none
+  expect broken_rule(planned(), "farid", add_return, now: deadline) == revision
+
+  // The return is slipped into the first edition.
+  expect broken_rule(planned(), "farid", now: deadline, make_edit: state => {
+    add_return(edit state)
+    mark_closed(edit state)
+    issue(edit state, 1)
+  }) == revision
 }

@@ -1,0 +1,88 @@
+// What `State.rules` and the claims ask of a round's editions.
+part of state
+
+// Whether the estimate is the right one for the round's saved groups, with each of them once.
+pub spec fn State.has_figures(self, round_id: Str, estimate: Estimate) -> Bool {
+  (every listed in estimate.groups {
+    @groups.row((round_id, listed.group)) is some(group) and listed.describes(group)
+  })
+    and (every code: Code {
+      if @groups.row((round_id, code)) is not none {
+        any listed in estimate.groups { listed.group == code }
+      }
+    })
+    and estimate.groups.all_distinct(listed => listed.group)
+    and estimate.is_graded_rightly()
+    and estimate.has_mean_yield()
+}
+
+// A saved group that's short of its threshold keeps the district provisional, whatever the others
+// do.
+pub proof fn final_means_every_saved_group(
+  state: State,
+  round_id: Str,
+  estimate: Estimate,
+  code: Code,
+) {
+  require state.has_figures(round_id, estimate), estimate.grade is :final
+  claim if state.groups.row((round_id, code)) is some(group) {
+    coverage.covered_in(group) * 100_00 >= coverage.planted_in(group) * group.threshold.units
+  }
+}
+
+// A first edition has the figures from before the change that closed its round, so it leaves out
+// any late news in that change. A revision has those from after its change.
+spec fn issues_true_figures(before: State, after: State) -> Bool {
+  every key: (Text, Int) {
+    if before.editions.row(key) is none and after.editions.row(key) is some(edition) {
+      if edition.revised_for is none {
+        before.has_figures(key.0, edition.estimate)
+      } else {
+        after.has_figures(key.0, edition.estimate)
+      }
+    }
+  }
+}
+
+fn State.needs_edition(self, round_id: Str) -> Bool {
+  @rounds.get(round_id)?.is_closed == true
+    and @latest_edition(round_id)?.estimate != @estimate(round_id)
+}
+
+fn gains_return(before: Group?, after: Group?) -> Bool {
+  before is some(earlier) and after is some(later) and returns_of(later) > returns_of(earlier)
+}
+
+fn returns_of(group: Group) -> Int {
+  claim result == coverage.returns_in(group)
+  claim never panics
+
+  group.holders.count(at => group.members[at].village.has_return())
+}
+
+fn is_revised(before: State, after: State, round_id: Str) -> Bool {
+  after.editions.count_under(round_id) > before.editions.count_under(round_id)
+    and after.latest_edition(round_id)?.revised_for is not none
+}
+
+// Each closed round's latest edition has its true figures, and an open round has no edition.
+pub spec fn State.is_up_to_date(self) -> Bool {
+  every id: Text { @is_up_to_date_on(id) }
+}
+
+pub spec fn State.is_up_to_date_on(self, round_id: Str) -> Bool {
+  if @rounds.row(round_id)?.is_closed == true {
+    @has_current_edition(round_id)
+  } else {
+    @editions.count_in(:under(round_id)) == 0
+  }
+}
+
+pub spec fn State.has_current_edition(self, round_id: Str) -> Bool {
+  latest = @editions.count_in(:under(round_id))
+  latest <= Int.max_value()
+    and @editions.row((round_id, latest)) is some(edition)
+    and @has_figures(round_id, edition.estimate)
+}
+
+pub proof fn a_new_server_is_up_to_date() { claim State {}.is_up_to_date() }
