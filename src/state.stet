@@ -138,6 +138,21 @@ pub State is saved_state.Stored {
     kept_stays_closed = tx.keeps_rule("a closed round stays as it closed", stays_closed)
     proved require kept_stays_closed
 
+    // These go by the time too, since the job that closes a round may run late.
+    keeps_schedule = rounds.all_changes(before.rounds, (id, earlier, later) => {
+      earlier is none or before.is_open(id, tx.now) or closes_on_schedule(earlier, later, tx.now)
+    })
+
+    keeps_sample = groups.all_changes(before.groups, ((id, _), earlier, later) => {
+      before.is_open(id, tx.now) or earlier?.threshold == later?.threshold
+    })
+
+    kept_plan = tx.keeps_rule(
+      "a round's window, groups and thresholds change only while it's open",
+      keeps_schedule and keeps_sample,
+    )
+    proved require kept_plan
+
     is_current = rounds.all_changes(before.rounds, (id, _, _) => not after.needs_edition(id))
       and groups.all_changes(before.groups, ((id, _), _, _) => not after.needs_edition(id))
     kept_current =

@@ -1,7 +1,7 @@
 // These tests break each rule in `State.rules` on purpose. The routes never do, so nothing else
 // would notice if a rule were weakened or removed.
 
-import ./samples { april, canal_group, measured, send }
+import ./samples { april, canal_group, listed, measured, send }
 
 // Returns the name of the rule that `user_id` would break by this edit.
 fn broken_rule(
@@ -150,4 +150,36 @@ test "a late return makes a revision, even if no estimate shows the need" {
     mark_closed(edit state)
     issue(edit state, 1)
   }) == revision
+}
+
+fn add_group(edit state: State) {
+  state.groups.insert(("wheat", "hill"), Group(80, [listed("h", 5)]))
+}
+
+fn remove_group(edit state: State) { state.groups.remove(("wheat", "canal")) }
+
+const only_while_open = "a round's window, groups and thresholds change only while it's open"
+
+test "a closed round's groups and thresholds are fixed, even if an edition shows the change" {
+  expect broken_rule(closed(), "sana", state => {
+    match each(0..3) {
+      0 => lower_threshold(edit state)
+      1 => add_group(edit state)
+      else => remove_group(edit state)
+    }
+
+    issue(edit state, 2, revised_for: "a")
+  }) == only_while_open
+}
+
+fn expect_refused_from_deadline(replan: fn(edit State)) {
+  expect broken_rule(planned(), "sana", replan, now: deadline - 1ms) is none
+  expect broken_rule(planned(), "sana", replan, now: deadline) == only_while_open
+}
+
+test "the plan is fixed once the last day has ended, even before the job has closed the round" {
+  expect_refused_from_deadline(widen_window)
+  expect_refused_from_deadline(lower_threshold)
+  expect_refused_from_deadline(add_group)
+  expect_refused_from_deadline(remove_group)
 }
