@@ -90,7 +90,7 @@ pub fn Group.status(self, at: Size, window: Window, today: time.Date) -> Status 
 // Records a report about the member at `at`, and calls up a reserve if that's now needed.
 pub fn Group.record(edit self, at: Size, report: Report, today: time.Date) {
   require at < @members.size
-  claim follows(old self, self)
+  claim @follows(old self) and @threshold == old @threshold
   claim if succeeds { uses_its_reserves(self, today) } else { self == old self }
 
   @members[at].village = @members[at].village.after(report, today)
@@ -98,7 +98,9 @@ pub fn Group.record(edit self, at: Size, report: Report, today: time.Date) {
 }
 
 pub fn Group.add_reserve(edit self, take village: Village, today: time.Date) {
-  claim follows(old self, self) and uses_its_reserves(self, today)
+  claim @follows(old self) and @threshold == old @threshold
+  claim uses_its_reserves(self, today)
+  claim if (old self).is_as_listed() and village.is_as_listed() { @is_as_listed() }
 
   @members.push(Member { village, place: none })
   @call_up_reserves(today)
@@ -106,7 +108,9 @@ pub fn Group.add_reserve(edit self, take village: Village, today: time.Date) {
 
 // The largest vacancy is filled first, since there may not be a reserve for each.
 fn Group.call_up_reserves(edit self, today: time.Date) {
-  claim follows(old self, self) and uses_its_reserves(self, today)
+  claim @follows(old self) and @threshold == old @threshold
+  claim uses_its_reserves(self, today)
+  claim if (old self).is_as_listed() { self == old self }
 
   for at in 0..@members.size {
     invariant every earlier in 0..at { not @members[earlier].can_stand_in(today) }
@@ -149,23 +153,43 @@ fn Member.can_stand_in(self, today: time.Date) -> Bool {
   }
 }
 
-// What no change to a group may do.
-spec fn follows(before: Group, after: Group) -> Bool {
-  after.threshold == before.threshold
-    and after.holders.size == before.holders.size
-    and after.members.size >= before.members.size
-    // No village moves to another place, or goes back on standby.
-    and every at, member in before.members {
-      member.place is none or after.members[at].place == member.place
+// Whether this group could be a later state of `before`. The claims and the stored rules call this,
+// and nothing that changes a group does.
+pub fn Group.follows(self, before: Group) -> Bool {
+  claim never panics
+
+  // So a village that has been replaced never counts again.
+  claim if result {
+    every at in 0..before.members.size {
+      if before.standing(at) is :replaced { @standing(at) is :replaced }
     }
+  }
+
+  @holders.size == before.holders.size
+    and @members.size >= before.members.size
+    // No village is swapped for another, moves to another place, or goes back on standby.
+    and (every at, member in before.members {
+      @members[at].village.code == member.village.code
+        and (member.place is none or @members[at].place == member.place)
+    })
     // A place passes only from a village with nothing to measure, and only to one that has never
-    // held a place. So a village that has been replaced never counts again.
+    // held a place.
     and every place, holder in before.holders {
-      successor = after.holders[place]
-      successor == holder
-        or (after.members[holder].village.outcome is :missed | :not_sown
-          and before.members.get(successor)?.place is none)
+      @holders[place] == holder
+        or (@members[holder].village.outcome is :missed | :not_sown
+          and before.members.get(@holders[place])?.place is none)
     }
+}
+
+// Whether no village has had news, each sampled one holds its own place, and each reserve is on
+// standby.
+pub fn Group.is_as_listed(self) -> Bool {
+  claim never panics
+
+  every at, member in @members {
+    member.village.is_as_listed()
+      and if at < @holders.size { @holders[at] == at } else { member.place is none }
+  }
 }
 
 // No place is left vacant while a reserve could fill it.

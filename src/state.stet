@@ -153,6 +153,30 @@ pub State is saved_state.Stored {
     )
     proved require kept_plan
 
+    start_as_listed = groups.all_changes(before.groups, (_, earlier, later) => {
+      earlier is not none or later?.is_as_listed() == true
+    })
+
+    kept_as_listed = tx.keeps_rule("a new group is as it was listed", start_as_listed)
+    proved require kept_as_listed
+
+    places_are_kept = groups.all_changes(before.groups, (_, earlier, later) => {
+      if earlier is some(was) and later is some(group) { group.follows(was) } else { true }
+    })
+
+    kept_places = tx.keeps_rule("a place passes only to a reserve, and never back", places_are_kept)
+    proved require kept_places
+
+    // Otherwise a group could be removed and entered again, with its replaced villages back.
+    only_unreported = groups.all_changes(before.groups, ((id, _), earlier, later) => {
+      later is not none
+        or earlier is some(removed)
+          and removed.members.all(member => reports.count_under((id, member.village.code)) == 0)
+    })
+
+    kept_reported = tx.keeps_rule("a group that has a report is never removed", only_unreported)
+    proved require kept_reported
+
     is_current = rounds.all_changes(before.rounds, (id, _, _) => not after.needs_edition(id))
       and groups.all_changes(before.groups, ((id, _), _, _) => not after.needs_edition(id))
     kept_current =

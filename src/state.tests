@@ -2,6 +2,7 @@
 // would notice if a rule were weakened or removed.
 
 import ./samples { april, canal_group, listed, measured, send }
+import ./village { Village }
 
 // Returns the name of the rule that `user_id` would break by this edit.
 fn broken_rule(
@@ -182,4 +183,40 @@ test "the plan is fixed once the last day has ended, even before the job has clo
   expect_refused_from_deadline(lower_threshold)
   expect_refused_from_deadline(add_group)
   expect_refused_from_deadline(remove_group)
+}
+
+// The harvest of village a was missed, and r1 has its place.
+fn miss_harvest(edit state: State) {
+  var group = canal_group()
+  send(edit group, "a", :missed) catch _ { panic("that's a valid report") }
+  state.groups.put(("wheat", "canal"), group)
+  file(edit state, :missed)
+}
+
+test "a replaced village can't get its place back by a fresh group, or by a removal" {
+  expect broken_rule(planned(), "farid", miss_harvest) is none
+
+  var replaced = planned()
+  miss_harvest(edit replaced)
+  expect broken_rule(replaced, "sana", state => state.groups.put(("wheat", "canal"), canal_group()))
+    == only_to_reserves
+  expect broken_rule(replaced, "sana", remove_group) == "a group that has a report is never removed"
+}
+
+const only_to_reserves = "a place passes only to a reserve, and never back"
+
+test "a saved group's sample can't be swapped, cut or added to" {
+  (a, b, c) = (listed("a", 500), listed("b", 300), listed("c", 200))
+  samples: List<List<Village>> = [[b, a, c], [a, b], [a, b, c, listed("d", 1)]]
+  var group = Group(80, samples[each(0..3)])
+  for code in ["r1", "r2", "r3"] { group.add_reserve(listed(code, 10), april(1)) }
+  expect broken_rule(planned(), "sana", state => state.groups.put(("wheat", "canal"), group))
+    == only_to_reserves
+}
+
+test "a new group has no news in it" {
+  var hill = Group(80, [listed("h", 5)])
+  send(edit hill, "h", each(:missed, measured(900)))
+  expect broken_rule(planned(), "sana", state => state.groups.put(("wheat", "hill"), hill))
+    == "a new group is as it was listed"
 }

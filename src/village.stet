@@ -50,6 +50,7 @@ pub fn Village.planted_acres(self) -> Acres {
   if @outcome is :not_sown { 0 } else { @acres }
 }
 
+pub fn Village.is_as_listed(self) -> Bool { @outcome is :awaited and @sown_on is none }
 pub fn Village.has_return(self) -> Bool { @outcome is :returned(_) }
 
 pub fn Village.kg_per_acre(self) -> KgPerAcre? {
