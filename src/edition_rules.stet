@@ -44,7 +44,7 @@ spec fn issues_true_figures(before: State, after: State) -> Bool {
   }
 }
 
-fn State.needs_edition(self, round_id: Str) -> Bool {
+pub fn State.needs_edition(self, round_id: Str) -> Bool {
   @rounds.get(round_id)?.is_closed == true
     and @latest_edition(round_id)?.estimate != @estimate(round_id)
 }

@@ -43,6 +43,9 @@ pub fn save_group(
   village: Code,
   now: Moment,
 ) {
+  claim state.groups.differs_only_at((old state).groups, (round_id, code))
+    and state.groups.row((round_id, code)) == group
+  claim if state.rounds.row(round_id)?.is_closed == true { not state.needs_edition(round_id) }
   claim every id: Text {
     if (old state).is_up_to_date_on(id) { state.is_up_to_date_on(id) }
   }

@@ -93,6 +93,15 @@ pub fn Group.record(edit self, at: Size, report: Report, today: time.Date) {
   claim @follows(old self) and @threshold == old @threshold
   claim if succeeds { uses_its_reserves(self, today) } else { self == old self }
 
+  // It changes that village as the report says, and no other.
+  claim @members.size == old @members.size
+  claim if succeeds {
+    @members[at].village == (old @members)[at].village.after(report, today)
+      and every other, member in old @members {
+        other == at or @members[other].village == member.village
+      }
+  }
+
   @members[at].village = @members[at].village.after(report, today)
   @call_up_reserves(today)
 }
@@ -100,6 +109,9 @@ pub fn Group.record(edit self, at: Size, report: Report, today: time.Date) {
 pub fn Group.add_reserve(edit self, take village: Village, today: time.Date) {
   claim @follows(old self) and @threshold == old @threshold
   claim uses_its_reserves(self, today)
+  claim @members.size == old @members.size + 1
+    and @members[@members.size - 1].village == old village
+  claim every at, member in old @members { @members[at].village == member.village }
   claim if (old self).is_as_listed() and village.is_as_listed() { @is_as_listed() }
 
   @members.push(Member { village, place: none })
@@ -110,6 +122,8 @@ pub fn Group.add_reserve(edit self, take village: Village, today: time.Date) {
 fn Group.call_up_reserves(edit self, today: time.Date) {
   claim @follows(old self) and @threshold == old @threshold
   claim uses_its_reserves(self, today)
+  claim @members.size == old @members.size
+  claim every at, member in old @members { @members[at].village == member.village }
   claim if (old self).is_as_listed() { self == old self }
 
   for at in 0..@members.size {

@@ -1,5 +1,5 @@
 // The stored data, and the rules that every change to it follows.
-part edition_rules
+part edition_rules, report_rules
 
 import server/saved_state { Tx }
 import server/store
@@ -8,7 +8,7 @@ import ./code { Code }
 import ./coverage { Coverage }
 import ./estimate { Estimate }
 import ./group { Group }
-import ./village { Report }
+import ./village { Report, Village }
 
 // The account role of those who appoint staff.
 pub const admin_role = 1
@@ -176,6 +176,27 @@ pub State is saved_state.Stored {
 
     kept_reported = tx.keeps_rule("a group that has a report is never removed", only_unreported)
     proved require kept_reported
+
+    by_reports = groups.all_changes(before.groups, ((id, _), earlier, later) => {
+      if earlier is some(was) and later is some(group) {
+        changes_by_reports(before, after, id, was, group)
+      } else {
+        true
+      }
+    })
+
+    kept_by_reports = tx.keeps_rule("a village changes only by a filed report", by_reports)
+    proved require kept_by_reports
+
+    are_applied = reports.all_changes(before.reports, ((id, code, _), _, later) => {
+      later is some(filed)
+        and filed.filed_by == tx.user_id
+        and filed.filed_at == tx.now
+        and is_applied(before, after, id, code, filed)
+    })
+
+    kept_applied = tx.keeps_rule("a report takes effect as it's filed", are_applied)
+    proved require kept_applied
 
     is_current = rounds.all_changes(before.rounds, (id, _, _) => not after.needs_edition(id))
       and groups.all_changes(before.groups, ((id, _), _, _) => not after.needs_edition(id))

@@ -4,12 +4,15 @@
 import ./samples { april, canal_group, listed, measured, send }
 import ./village { Village }
 
+const harvest_time = april(10).start_of_day()
+const deadline = calendar.end_of(april(20))
+
 // Returns the name of the rule that `user_id` would break by this edit.
 fn broken_rule(
   before: State,
   user_id: Str,
   make_edit: fn(edit State),
-  now: Moment = Moment.epoch(),
+  now: Moment = harvest_time,
 ) -> Text? {
   role = if user_id == "admin" { admin_role } else { 0 }
   var after = copy before, tx = saved_state.fake_tx(user_id, now, role)
@@ -58,20 +61,36 @@ test "only a statistician plans a round" {
   expect broken_rule(planned(), "farid", lower_threshold) == "only a statistician plans a round"
 }
 
-fn file(edit state: State, report: Report) {
-  state.reports.put(("wheat", "a", 1), FiledReport {
-    report,
-    filed_by: "farid",
-    filed_at: Moment.epoch(),
-  })
+fn file(
+  edit state: State,
+  report: Report,
+  filed_at: Moment = harvest_time,
+  filed_by: Str = "farid",
+) {
+  state.reports.put(("wheat", "a", 1), FiledReport { report, filed_by, filed_at })
+}
+
+// Saves the group with this news of a village, and files no report.
+fn apply(edit state: State, code: Code, report: Report, now: Moment = harvest_time) {
+  var group = state.groups.get(("wheat", "canal")) else panic("the round has that group")
+  send(edit group, code, report, day: calendar.day_of(now).day) catch _ {
+    panic("that's a valid report")
+  }
+
+  state.groups.put(("wheat", "canal"), group)
+}
+
+// The harvest of village a was missed, and r1 has its place.
+fn miss_harvest(edit state: State) {
+  apply(edit state, "a", :missed)
+  file(edit state, :missed)
 }
 
 test "only a district's own staff report for it, and a filed report never changes" {
   var before = planned()
   before.postings.put("kamal", Posting { role: :field, districts: ["kasur"] })
-  expect broken_rule(before, "farid", state => file(edit state, :missed)) is none
-  expect broken_rule(before, "kamal", state => file(edit state, :missed))
-    == "only a district's own staff report for it"
+  expect broken_rule(before, "farid", miss_harvest) is none
+  expect broken_rule(before, "kamal", miss_harvest) == "only a district's own staff report for it"
 
   file(edit before, :missed)
   expect broken_rule(before, "farid", state => file(edit state, :not_sown))
@@ -117,11 +136,12 @@ test "a round gets an edition as it closes, and none before that or out of order
   }) is none
 }
 
-fn add_return(edit state: State) {
-  var group = canal_group()
-  send(edit group, "a", measured(900)) catch _ { panic("that's a valid result") }
-  state.groups.put(("wheat", "canal"), group)
+fn add_return_at(edit state: State, now: Moment) {
+  apply(edit state, "a", measured(900), now)
+  file(edit state, measured(900), now)
 }
+
+fn add_return(edit state: State) { add_return_at(edit state, harvest_time) }
 
 test "a closed round can't take a return without a revision, or open again" {
   expect broken_rule(planned(), "farid", add_return) is none
@@ -132,8 +152,6 @@ test "a closed round can't take a return without a revision, or open again" {
   }) == "a closed round stays as it closed"
 }
 
-const deadline = calendar.end_of(april(20))
-
 test "a late return makes a revision, even if no estimate shows the need" {
   revision = "a late return that counts creates a revision"
   expect broken_rule(closed(), "farid", state => {
@@ -142,12 +160,15 @@ test "a late return makes a revision, even if no estimate shows the need" {
   }) is none
 
   // The last day has ended, and the job has yet to close the round.
-  expect broken_rule(planned(), "farid", add_return, now: deadline - 1ms) is none
-  expect broken_rule(planned(), "farid", add_return, now: deadline) == revision
+  in_time = deadline - 1ms
+  expect broken_rule(planned(), "farid", state => add_return_at(edit state, in_time), in_time)
+    is none
+  expect broken_rule(planned(), "farid", state => add_return_at(edit state, deadline), deadline)
+    == revision
 
   // The return is slipped into the first edition.
   expect broken_rule(planned(), "farid", now: deadline, make_edit: state => {
-    add_return(edit state)
+    add_return_at(edit state, deadline)
     mark_closed(edit state)
     issue(edit state, 1)
   }) == revision
@@ -185,17 +206,7 @@ test "the plan is fixed once the last day has ended, even before the job has clo
   expect_refused_from_deadline(remove_group)
 }
 
-// The harvest of village a was missed, and r1 has its place.
-fn miss_harvest(edit state: State) {
-  var group = canal_group()
-  send(edit group, "a", :missed) catch _ { panic("that's a valid report") }
-  state.groups.put(("wheat", "canal"), group)
-  file(edit state, :missed)
-}
-
 test "a replaced village can't get its place back by a fresh group, or by a removal" {
-  expect broken_rule(planned(), "farid", miss_harvest) is none
-
   var replaced = planned()
   miss_harvest(edit replaced)
   expect broken_rule(replaced, "sana", state => state.groups.put(("wheat", "canal"), canal_group()))
@@ -219,4 +230,37 @@ test "a new group has no news in it" {
   send(edit hill, "h", each(:missed, measured(900)))
   expect broken_rule(planned(), "sana", state => state.groups.put(("wheat", "hill"), hill))
     == "a new group is as it was listed"
+}
+
+const only_by_reports = "a village changes only by a filed report"
+
+test "a village changes only by a report about it, and only as that says" {
+  expect broken_rule(planned(), "farid", state => apply(edit state, "a", :missed))
+    == only_by_reports
+  (code, news): (Code, Report) = each(("b", measured(900)), ("a", measured(901)), ("a", :not_sown))
+  expect broken_rule(planned(), "farid", state => {
+    apply(edit state, code, news)
+    file(edit state, measured(900))
+  }) == only_by_reports
+}
+
+test "an earlier report doesn't excuse a change, and a new reserve brings no news" {
+  var reported = planned()
+  file(edit reported, :missed)
+  expect broken_rule(reported, "farid", state => apply(edit state, "a", :missed)) == only_by_reports
+
+  var group = canal_group()
+  group.add_reserve(listed("r3", 5).after(measured(900), april(10)), april(10))
+  expect broken_rule(planned(), "sana", state => state.groups.put(("wheat", "canal"), group))
+    == only_by_reports
+}
+
+test "a report can't be filed and ignored, backdated, or put in another's name" {
+  as_filed = "a report takes effect as it's filed"
+  expect broken_rule(planned(), "farid", state => file(edit state, measured(900))) == as_filed
+  expect broken_rule(planned(), "farid", add_return, now: harvest_time + 24h) == as_filed
+  expect broken_rule(planned(), "farid", state => {
+    apply(edit state, "a", :missed)
+    file(edit state, :missed, filed_by: "sana")
+  }) == as_filed
 }

@@ -70,6 +70,26 @@ pub fn Village.after(self, report: Report, today: time.Date) -> Village {
     result.outcome is :returned(latest) and latest.received_on == first.received_on
   }
 
+  // A result is recorded as it was sent, and only a sowing changes the area.
+  claim if succeeds and report is :result(measured) {
+    result.harvest_on == measured.harvest_on
+      and result.outcome is :returned(sent)
+      and sent.kg_per_acre == measured.kg_per_acre
+      and (@has_return() or sent.received_on == today)
+  }
+
+  claim if succeeds and report is not :result(_) and @has_return() { result.outcome == @outcome }
+  claim if succeeds {
+    result.acres == if report is :sowing(sowing) { sowing.acres } else { @acres }
+  }
+
+  // However late a result is, it's taken.
+  claim if report is :result(measured)
+      and @outcome is not :not_sown
+      and (@sown_on else measured.harvest_on) <= measured.harvest_on <= today {
+    succeeds
+  }
+
   if @refusal(report, today) is some(refusal) { fail refusal }
   match report {
     :sowing(Sowing { sown_on, acres }) => {
