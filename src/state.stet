@@ -160,6 +160,14 @@ pub State is saved_state.Stored {
     kept_as_listed = tx.keeps_rule("a new group is as it was listed", start_as_listed)
     proved require kept_as_listed
 
+    // The unique index keeps a village out of two groups, but allows it twice in one.
+    are_listed_once = groups.all_changes(before.groups, (_, _, later) => {
+      group = later else return true
+      Set.of(group.members.map(member => member.village.code)).size == group.members.size
+    })
+
+    tx.guard_rule("a group lists each village once", are_listed_once)
+
     places_are_kept = groups.all_changes(before.groups, (_, earlier, later) => {
       if earlier is some(was) and later is some(group) { group.follows(was) } else { true }
     })

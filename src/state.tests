@@ -264,3 +264,14 @@ test "a report can't be filed and ignored, backdated, or put in another's name" 
     file(edit state, :missed, filed_by: "sana")
   }) == as_filed
 }
+
+test "a village can't be its own reserve, or be in two of a round's groups" {
+  var group = canal_group()
+  group.add_reserve(listed(each("a", "r1"), 5), april(10))
+  expect broken_rule(planned(), "sana", state => state.groups.put(("wheat", "canal"), group))
+    == "a group lists each village once"
+
+  // The store refuses a change that leaves such a conflict.
+  expect planned().groups.has_conflict(("wheat", "hill"), Group(80, [listed(each("a", "r1"), 5)]))
+  expect not planned().groups.has_conflict(("gram", "hill"), Group(80, [listed("a", 5)]))
+}
