@@ -1,17 +1,21 @@
 // Which returns are still owed, and how much each would help.
 import ./code { Code }
-import ./coverage { Coverage }
+import ./coverage { area_of, Coverage, covered_in, planted_in }
 import ./group { Group }
 import ./village { Acres, Village }
 
 // A place with no return. `village` holds it, and `closes` is what a return would take off the
 // group's gap.
-pub data Missing { group: Code, village: Village, acres: Acres, closes: Acres }
+pub data Missing { group: Code, place: Size, village: Village, acres: Acres, closes: Acres }
 
 fn missing(coverage: Coverage, group: Group, place: Size) -> Missing {
+  claim result.group == coverage.group and result.place == place
+  claim if coverage.describes(group) { result.describes(group) }
+
   acres = group.acres_of(place)
   Missing {
     group: coverage.group,
+    place,
     village: group.holder(place),
     acres,
     closes: gap_closed_by(acres, coverage),
@@ -33,38 +37,156 @@ fn gap_closed_by(acres: Acres, coverage: Coverage) -> Acres {
 
 // The returns that are owed, with the most useful first. A tie goes to the one that's due first.
 pub fn list(groups: [(Code, Group)]) -> List<Missing> {
+  claim lists_just(result, groups, :a_return)
   claim every at in 1..result.size { result[at - 1].closes >= result[at].closes }
+  claim every at in 1..result.size {
+    if result[at - 1].closes == result[at].closes {
+      result[at - 1].village.harvest_on.day_number() <= result[at].village.harvest_on.day_number()
+    }
+  }
 
-  // Nobody who owes a return is left out, and nobody is chased for one that they've sent.
-  claim every (code, group) in groups {
-    every place in 0..group.holders.size {
-      if group.acres_of(place) > 0 and group.holder(place).outcome is :awaited {
-        any entry in result { entry.group == code and entry.village == group.holder(place) }
+  // Nobody is chased for a return that they've sent, or while they're on standby or replaced.
+  claim every entry in result { entry.village.outcome is :awaited }
+  claim every entry in result {
+    any (code, group) in groups {
+      code == entry.group and any at, member in group.members {
+        member.village == entry.village and group.standing(at) is :active
       }
     }
   }
 
-  claim every entry in result { entry.village.outcome is :awaited }
-
-  owed = groups.flat_map(((code, group)) => owed_in(code, group))
-  owed.sorted_by(
+  owed = in_need_of(groups, :a_return)
+  spec unsorted = owed
+  sorted = owed.sorted_by(
     entry => (-entry.closes.units, entry.village.harvest_on.day_number(), entry.village.code[..])
   )
-}
-
-fn owed_in(code: Code, group: Group) -> List<Missing> {
-  coverage = Coverage(code, group)
-  group.places().filter(place => group.is_owed(place)).map(place => missing(coverage, group, place))
+  proof any_order_will_do(sorted, unsorted, groups, :a_return)
+  sorted
 }
 
 // The places that no chasing can fill, since they're waiting for a reserve.
 pub fn vacancies(groups: [(Code, Group)]) -> List<Missing> {
-  vacant = groups.flat_map(((code, group)) => {
-    coverage = Coverage(code, group)
-    group.places()
-      .filter(place => group.is_vacant(place))
-      .map(place => missing(coverage, group, place))
+  claim lists_just(result, groups, :a_reserve)
+  claim every at in 1..result.size { result[at - 1].closes >= result[at].closes }
+
+  vacant = in_need_of(groups, :a_reserve)
+  spec unsorted = vacant
+  sorted = vacant.sorted_by(entry => -entry.closes.units)
+  proof any_order_will_do(sorted, unsorted, groups, :a_reserve)
+  sorted
+}
+
+type Need = a_return | a_reserve
+
+fn in_need_of(groups: [(Code, Group)], need: Need) -> List<Missing> {
+  claim lists_just(result, groups, need)
+
+  var found = List<Missing>()
+  for at, (code, group) in groups {
+    invariant lists_just(found, groups[..at], need)
+
+    more = missing_in(code, group, need)
+    proof one_more_group(found, more, groups[..at], code, group, need)
+    prove groups[..at + 1] == groups[..at] + [(code, group)]
+    found.append(more)
+  }
+
+  found
+}
+
+fn missing_in(code: Code, group: Group, need: Need) -> List<Missing> {
+  claim lists_group(result, code, group, need)
+
+  coverage = Coverage(code, group)
+  places = group.places().filter(place => match need {
+    :a_return => group.is_owed(place)
+    :a_reserve => group.is_vacant(place)
   })
 
-  vacant.sorted_by(entry => -entry.closes.units)
+  places.map(place => missing(coverage, group, place))
+}
+
+// ## What the claims mean
+
+// Whether there's one true entry for each place that has this need, and no other entry.
+spec fn lists_just(entries: [Missing], groups: [(Code, Group)], need: Need) -> Bool {
+  (every (code, group) in groups {
+    every place in 0..group.holders.size {
+      if needs(group, place, need) {
+        any entry in entries {
+          entry.group == code and entry.place == place and entry.describes(group)
+        }
+      }
+    }
+  })
+    and (every entry in entries {
+      any (code, group) in groups {
+        entry.group == code and needs(group, entry.place, need) and entry.describes(group)
+      }
+    })
+    and if groups.all_distinct(it => it.0) {
+      entries.all_distinct(entry => (entry.group, entry.place))
+    }
+}
+
+spec fn lists_group(entries: [Missing], code: Code, group: Group, need: Need) -> Bool {
+  (every place in 0..group.holders.size {
+    if needs(group, place, need) {
+      any entry in entries { entry.place == place }
+    }
+  })
+    and (every entry in entries {
+      entry.group == code and needs(group, entry.place, need) and entry.describes(group)
+    })
+    and entries.all_distinct(entry => entry.place)
+}
+
+spec fn holder_of(group: Group, place: Int) -> Village? {
+  group.members.get(try group.holders.get(place))?.village
+}
+
+spec fn needs(group: Group, place: Int, need: Need) -> Bool {
+  area_of(group, place) > 0 and holder_of(group, place) is some(village) and match need {
+    :a_return => village.outcome is :awaited
+    :a_reserve => village.outcome is :missed | :not_sown
+  }
+}
+
+// Whether the entry has its place's holder and area, and what a return there would take off the
+// gap.
+spec fn Missing.describes(self, group: Group) -> Bool {
+  (area, covered) = (area_of(group, @place), covered_in(group))
+  holder_of(group, @place) == @village
+    and @acres.units == area
+    and @closes.units == gap_with(group, covered) - gap_with(group, covered + area)
+}
+
+// The group's gap, if this much of it were covered.
+spec fn gap_with(group: Group, covered: Int) -> Int {
+  max((planted_in(group) * group.threshold.units).ceil_div(100_00) - covered, 0)
+}
+
+proof fn one_more_group(
+  found: [Missing],
+  more: [Missing],
+  groups: [(Code, Group)],
+  code: Code,
+  group: Group,
+  need: Need,
+) {
+  require lists_just(found, groups, need), lists_group(more, code, group, need)
+  claim lists_just(found + more, groups + [(code, group)], need)
+}
+
+proof fn any_order_will_do(
+  sorted: [Missing],
+  entries: [Missing],
+  groups: [(Code, Group)],
+  need: Need,
+) {
+  require is_permutation(sorted, entries), lists_just(entries, groups, need)
+  claim lists_just(sorted, groups, need)
+
+  permutation_distinct(sorted, entries, entry => (entry.group, entry.place))
+  permutation_has_same_items(sorted, entries)
 }

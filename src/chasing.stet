@@ -26,7 +26,7 @@ data Entry {
 }
 
 fn entry(missing: Missing, window: Window, today: time.Date) -> Entry {
-  Missing { group, village, acres, closes } = missing
+  Missing { group, place: _, village, acres, closes } = missing
   Entry {
     village: village.code,
     name: village.name,
