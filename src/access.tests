@@ -2,6 +2,7 @@
 import server/access_test { Customer }
 import server/request_search
 import server/scenarios
+import server/two_worlds
 import ./bureau {
   appoint, group_of, harvested, listing, log_in, missed, set_up, sign_up, wheat_round, with_server,
 }
@@ -53,4 +54,25 @@ test "each route keeps districts and roles apart" {
 test "no sequence of requests breaks a rule" (seed: request_search.Seed) {
   set_time_limit(5m)
   request_search.run(with_server, seed, set_up_district)
+}
+
+test "nobody outside a district can tell that it has a round, or what was reported there" {
+  set_time_limit(5m)
+  two_worlds.run(with_server, worlds => {
+    (okara, kasur) = (set_up("okara"), set_up("kasur"))
+    sana = kasur.statistician
+    outsiders = [okara.supervisor, okara.field, sign_up("stranger").0]
+    _ = worlds.secretly(owner: sana, outsiders: outsiders, () => {
+      _ = kasur.report("a", harvested(1000))
+      _ = kasur.report("b", missed)
+      _ = sana.post("{kasur.round}/close", "")
+      sana.post("/rounds", wheat_round("kasur").replace("wheat", "gram"))
+    })
+
+    for outsider in outsiders {
+      _ = outsider.post("/password", "password=a+wrong+guess&new_password=ripe+wheat", :form)
+    }
+
+    worlds.also_get(["/rounds?limit=1"])
+  })
 }

@@ -12,6 +12,12 @@ pub fn day_of(moment: Moment) -> time.Date { time.date(moment + utc_offset) }
 
 pub fn end_of(day: Date) -> Moment { day.start_of_day() + 24h - utc_offset }
 
+// Lateness goes by `day_of`, and closing by `end_of`, so they have to agree on when a day ends.
+pub proof fn a_day_lasts_until_its_end(day: Date, moment: Moment) {
+  require Moment.epoch() <= moment <= end_of(day) + 24h * 1000
+  claim (day_of(moment) <= day) == (moment < end_of(day))
+}
+
 test "a day ends at midnight in Pakistan" {
   midnight = time.parse("2027-04-11T00:00:00+05:00") else panic("that's a time")
   expect "{day_of(midnight - 1ms)} {day_of(midnight)}" == "2027-04-10 2027-04-11"

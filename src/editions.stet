@@ -46,8 +46,14 @@ pub fn save_group(
   claim state.groups.differs_only_at((old state).groups, (round_id, code))
     and state.groups.row((round_id, code)) == group
   claim if state.rounds.row(round_id)?.is_closed == true { not state.needs_edition(round_id) }
-  claim every id: Text {
-    if (old state).is_up_to_date_on(id) { state.is_up_to_date_on(id) }
+  claim if (old state).is_up_to_date() { state.is_up_to_date() }
+  claim every key: (Text, Int) {
+    if state.editions.row(key) != (old state).editions.row(key) {
+      state.rounds.row(key.0)?.is_closed == true
+        and (old state).editions.count_in(:under(key.0))
+          < key.1
+          <= state.editions.count_in(:under(key.0))
+    }
   }
 
   claim if (old state).is_up_to_date_on(round_id)

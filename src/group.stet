@@ -67,6 +67,7 @@ pub fn Group.counts(self, at: Size) -> Bool {
     }
   }
 
+  claim result == (@holders.has(at) and @members[at].village.outcome is :returned(_))
   claim if result { @standing(at) is :active }
 
   @standing(at) is :active and @members[at].village.has_return()
@@ -74,9 +75,11 @@ pub fn Group.counts(self, at: Size) -> Bool {
 
 // A village that the estimate doesn't need, such as a reserve on standby, is never due or late.
 pub fn Group.status(self, at: Size, window: Window, today: time.Date) -> Status {
-  claim if result is :late {
-    time.days_between(@members[at].village.harvest_on, today) > window
-  }
+  claim (result is :late)
+    == (@members[at].place is some(held)
+      and @standing(at) is :active
+      and @is_owed(held)
+      and time.days_between(@members[at].village.harvest_on, today) > window)
 
   Member { village, place } = @members[at]
   is_needed = place is some(held) and @holders[held] == at and @acres_of(held) > 0
@@ -138,7 +141,9 @@ fn Group.call_up_reserves(edit self, today: time.Date) {
 
 fn Group.largest_vacancy(self) -> Size? {
   claim if result is some(place) {
-    place < @holders.size and @is_vacant(place)
+    place < @holders.size and @is_vacant(place) and every other in 0..@holders.size {
+      if @is_vacant(other) { @acres_of(other) <= @acres_of(place) }
+    }
   } else {
     every place in 0..@holders.size { not @is_vacant(place) }
   }

@@ -1,11 +1,13 @@
 // What `State.rules` asks of a village and the reports about it.
 part of state
 
+pub type Reports = store.Table<(Text, Code, Int), FiledReport>
+
 // Whether each of the group's villages is as it was, or as a report that's new in this change
 // leaves it. One that has just been added has had no news.
 fn changes_by_reports(
-  before: State,
-  after: State,
+  before: Reports,
+  after: Reports,
   round_id: Str,
   earlier: Group,
   later: Group,
@@ -13,24 +15,49 @@ fn changes_by_reports(
   every at, member in later.members {
     if earlier.members.get(at) is some(was) {
       member.village == was.village
-        or has_new_report(before, after, round_id, was.village, member.village)
+        or (new_report(before, after, round_id, was.village.code) is some(filed)
+          and filed.leads(was.village, to: member.village))
     } else {
       member.village.is_as_listed()
     }
   }
 }
 
-fn has_new_report(
-  before: State,
-  after: State,
+fn new_report(before: Reports, after: Reports, round_id: Str, village: Code) -> FiledReport? {
+  key = (round_id, village, after.count_under((round_id, village)))
+  if before.has(key) { none } else { after.get(key) }
+}
+
+spec fn has_just_filed(
+  before: Reports,
+  after: Reports,
   round_id: Str,
-  earlier: Village,
-  later: Village,
+  village: Code,
+  filed: FiledReport,
 ) -> Bool {
-  key = (round_id, earlier.code, after.reports.count_under((round_id, earlier.code)))
-  not before.reports.has(key)
-    and after.reports.get(key) is some(filed)
-    and filed.leads(earlier, to: later)
+  number = after.count_in(:under((round_id, village)))
+  number <= Int.max_value()
+    and before.row((round_id, village, number)) is none
+    and after.row((round_id, village, number)) == filed
+}
+
+pub proof fn one_report_explains(
+  before: Reports,
+  after: Reports,
+  round_id: Str,
+  earlier: Group,
+  later: Group,
+  at: Size,
+  filed: FiledReport,
+) {
+  require at < earlier.members.size and later.members.size == earlier.members.size
+  require every other, member in earlier.members {
+    other == at or later.members[other].village == member.village
+  }
+
+  require has_just_filed(before, after, round_id, earlier.members[at].village.code, filed)
+  require filed.leads(earlier.members[at].village, to: later.members[at].village)
+  claim changes_by_reports(before, after, round_id, earlier, later)
 }
 
 // Whether the saved village is now as this report leaves it.

@@ -90,6 +90,14 @@ pub fn State.estimate(self, round_id: Str) -> Estimate {
   Estimate(@groups_of(round_id).map(((code, group)) => Coverage(code, group)))
 }
 
+pub fn State.file(edit self, round_id: Str, village: Code, report: FiledReport) {
+  claim has_just_filed(old @reports, @reports, round_id, village, report)
+  claim if (old self).is_up_to_date() { @is_up_to_date() }
+
+  number = @reports.count_under((round_id, village)) + 1
+  @reports.insert((round_id, village, number), report)
+}
+
 pub fn State.latest_edition(self, round_id: Str) -> Edition? {
   @editions.get((round_id, @editions.count_under(round_id)))
 }
@@ -102,7 +110,8 @@ pub State is saved_state.Stored {
     State { postings, rounds, groups, reports, editions } = after
 
     by_admin = postings.all_changes(before.postings, (_, _, _) => tx.role >= admin_role)
-    tx.guard_rule("only an admin appoints staff", by_admin)
+    kept_by_admin = tx.keeps_rule("only an admin appoints staff", by_admin)
+    proved require kept_by_admin
 
     is_statistician = before.postings.get(tx.user_id)?.role == :statistician
     sets_windows = rounds.all_changes(
@@ -187,7 +196,7 @@ pub State is saved_state.Stored {
 
     by_reports = groups.all_changes(before.groups, ((id, _), earlier, later) => {
       if earlier is some(was) and later is some(group) {
-        changes_by_reports(before, after, id, was, group)
+        changes_by_reports(before.reports, reports, id, was, group)
       } else {
         true
       }

@@ -123,6 +123,8 @@ fn Village.was_sown_after(self, day: Date) -> Bool { @sown_on is some(sown_on) a
 
 // The last day on which the return is in time.
 pub fn Village.due_on(self, window: Window) -> time.Date {
+  claim time.days_between(@harvest_on, result) == window
+
   @harvest_on.plus_days(window) else panic("a harvest is long before the year 9999")
 }
 

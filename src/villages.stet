@@ -10,7 +10,7 @@ import ./code { Code }
 import ./editions
 import ./group { Group, Standing }
 import ./paging { Page }
-import ./state { database, FiledReport, State }
+import ./state { database, FiledReport, one_report_explains, State }
 import ./village { Acres, KgPerAcre, Report, Status }
 
 pub fn add_routes(edit router: http.Router<Text>) {
@@ -86,6 +86,11 @@ fn show(caller: SignedIn<Text>, request: Request, id: Str, code: Code) -> Villag
 
 // Returns the village's group, with its code, and the village's position in it.
 fn find(state: State, round_id: Str, code: Code) -> (Code, Group, Size) {
+  claim if succeeds {
+    state.groups.row((round_id, result.0)) == result.1
+      and result.1.members.get(result.2)?.village.code == code
+  }
+
   ((in_round, group_code), group) =
     error.found(state.groups.find(it => it.village, (round_id, code)))
   if in_round != round_id { panic("a group is indexed under its own round") }
@@ -104,17 +109,15 @@ fn file_report(
     today = calendar.day_of(tx.now)
     round = access.round(state, tx.user_id, id, :report)
     var (group_code, group, at) = find(state, id, code)
+    spec earlier = group
     group.record(at, report, today) catch refusal {
       fail error.conflict("{refusal.reason}", code: "{refusal}")
     }
 
-    number = state.reports.count_under((id, code)) + 1
-    state.reports.insert((id, code, number), FiledReport {
-      report,
-      filed_by: tx.user_id,
-      filed_at: tx.now,
-    })
-
+    spec reports_before = state.reports
+    filed = FiledReport { report, filed_by: tx.user_id, filed_at: tx.now }
+    state.file(id, code, filed)
+    proof one_report_explains(reports_before, state.reports, id, earlier, group, at, filed)
     editions.save_group(edit state, id, group_code, group, village: code, now: tx.now)
     Created(view(group_code, group, at, round.window_days, today)).respond()
   })
