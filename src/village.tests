@@ -42,3 +42,8 @@ test "dates that can't be true are refused" {
   sown_late = listed("a", 100).after(ripens(30), april(11)).after(sown(11), april(11))
   expect sown_late.after(each(ripens(10), measured(900)), april(20)) fails :harvest_before_sowing
 }
+
+test "a harvest may be on the day of its sowing, and either may be today" {
+  village = listed("a", 100).after(sown(10), april(10))
+  expect village.after(each(ripens(10), measured(900)), april(10)) succeeds
+}
