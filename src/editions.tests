@@ -154,3 +154,27 @@ test "whatever fails, late returns that arrive together each get one revision" w
     expect okara.field.get("{okara.round}/villages/a/reports").int_at("items.size") == 1
   })
 }
+
+test "a return that races the close is in the first edition, or else has a revision"
+    with scenarios {
+  with_server(() => {
+    okara = set_up("okara")
+    replies = simulate(only: [], () => tasks.map(["a", "close", "b", "x"], step => {
+      if step == "close" {
+        okara.statistician.post("{okara.round}/close", "")
+      } else {
+        okara.report(step, harvested(1000))
+      }
+    }))
+
+    expect replies.map(reply => reply.status()) == [201, 200, 201, 201]
+
+    // From the newest back, each edition has one return fewer.
+    listed = editions_of(okara)
+    expect listed.json_at("items.0.estimate") == okara.supervisor.get("{okara.round}/estimate").body
+    for at in 0..listed.int_at("items.size") {
+      groups = "items.{at}.estimate.groups"
+      expect listed.int_at("{groups}.0.returns") + listed.int_at("{groups}.1.returns") == 3 - at
+    }
+  })
+}
