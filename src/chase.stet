@@ -85,10 +85,7 @@ fn in_need_of(groups: [(Code, Group)], need: Need) -> List<Missing> {
   for at, (code, group) in groups {
     invariant lists_just(found, groups[..at], need)
 
-    more = missing_in(code, group, need)
-    proof one_more_group(found, more, groups[..at], code, group, need)
-    prove groups[..at + 1] == groups[..at] + [(code, group)]
-    found.append(more)
+    found.append(missing_in(code, group, need))
   }
 
   found
@@ -166,18 +163,6 @@ spec fn gap_with(group: Group, covered: Int) -> Int {
   max((planted_in(group) * group.threshold.units).ceil_div(100_00) - covered, 0)
 }
 
-proof fn one_more_group(
-  found: [Missing],
-  more: [Missing],
-  groups: [(Code, Group)],
-  code: Code,
-  group: Group,
-  need: Need,
-) {
-  require lists_just(found, groups, need), lists_group(more, code, group, need)
-  claim lists_just(found + more, groups + [(code, group)], need)
-}
-
 proof fn any_order_will_do(
   sorted: [Missing],
   entries: [Missing],
@@ -186,7 +171,4 @@ proof fn any_order_will_do(
 ) {
   require is_permutation(sorted, entries), lists_just(entries, groups, need)
   claim lists_just(sorted, groups, need)
-
-  permutation_distinct(sorted, entries, entry => (entry.group, entry.place))
-  permutation_has_same_items(sorted, entries)
 }

@@ -1,8 +1,8 @@
 // Closing a round, which issues its first edition, and revising it afterward.
 import error
 import ./calendar
-import ./coverage
 import ./code { Code }
+import ./coverage
 import ./group { Group }
 import ./state { Edition, Round, State }
 
@@ -47,6 +47,8 @@ pub fn save_group(
     and state.groups.row((round_id, code)) == group
   claim if state.rounds.row(round_id)?.is_closed == true { not state.needs_edition(round_id) }
   claim if (old state).is_up_to_date() { state.is_up_to_date() }
+
+  // Any new edition comes after the earlier ones of a closed round.
   claim every key: (Text, Int) {
     if state.editions.row(key) != (old state).editions.row(key) {
       state.rounds.row(key.0)?.is_closed == true
@@ -56,6 +58,7 @@ pub fn save_group(
     }
   }
 
+  // A late return creates a revision, which names its village.
   claim if (old state).is_up_to_date_on(round_id)
       and state.rounds.row(round_id)?.is_closed == true
       and (old state).groups.row((round_id, code)) is some(earlier)
