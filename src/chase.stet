@@ -83,6 +83,7 @@ fn in_need_of(groups: [(Code, Group)], need: Need) -> List<Missing> {
 
   var found = List<Missing>()
   for at, (code, group) in groups {
+    // The list is right for the groups that are done.
     invariant lists_just(found, groups[..at], need)
 
     found.append(missing_in(code, group, need))

@@ -25,6 +25,8 @@ pub fn Coverage.new(code: Code, group: Group) -> Coverage {
     .sum(place => group.acres_of(place))
 
   returned = group.places().filter(place => group.holder(place).has_return())
+
+  // The helpers agree with the spec functions on each place, and so their sums do too.
   prove group.places() == range_list(0, group.holders.size)
   prove every place in 0..group.holders.size {
     group.holder(place).has_return() == (return_for(group, place) is not none)
