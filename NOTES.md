@@ -26,6 +26,11 @@ SPEC.md leaves these open. Each has the answer that the program gives today.
 5. The chase list has every return that's still owed, with those that close most of the gap first.
 6. A return is marked late only once its reporting window has run out.
 7. Only statisticians set windows and thresholds, and only a district's own staff report for it.
+8. A village that has been replaced never gets its place back, and a village is in a round only once.
+9. A village changes only by a filed report, and a filed report never changes.
+10. An edition has the true figures of all its round's groups.
+11. Once a round has closed, its window, groups and thresholds are fixed.
+12. Field staff and supervisors learn nothing of other districts' rounds.
 
 ## Other rules
 - Days are Pakistan's (UTC+5). A return is in time through the last day of its window, which is 0 to
@@ -47,9 +52,9 @@ SPEC.md leaves these open. Each has the answer that the program gives today.
 - `needs_reserve` is also ordered by the gap that each entry would close. There a tie goes to the
   group's code, and then to the order in which the sample was listed.
 - Changing an open round's window marks all its returns afresh, including those already received.
-- Once a round has closed, its window, groups and thresholds are fixed. It still takes reports and
-  new reserves. Any of those that changes the figures creates a revision, and no other does. A
-  corrected area can make a revision provisional after a final edition.
+- A closed round still takes reports and new reserves. Any of those that changes the figures creates
+  a revision, and no other does. A corrected area can make a revision provisional after a final
+  edition.
 - Acres, yields and thresholds have two decimal places. A coverage percentage is shown rounded down,
   and a mean yield is rounded half up.
 - Codes are 1 to 40 lower-case letters, digits or hyphens. A village's name may be in any script.

@@ -88,26 +88,61 @@ code and a `message`. To retry a write safely, send it with an `idempotency-key`
 
 ## What's proved, and what isn't
 
-Proved:
-- A village and a reserve that replaced it never both count towards coverage. A reserve stands in
-  for one sampled village, within its own group. Only a village that was missed or not sown is
-  replaced, and no report or new reserve gives it its place back.
-- An estimate is final exactly when each of its groups meets its threshold, and some area has a
-  return. A group's gap is the least area that would bring it to its threshold.
-- No route or job changes or removes an edition, a filed report or a closed round's schedule.
-- The chase list has every active village whose return is awaited for some planted area, and none
-  that has sent one. It's in order of the gap that each entry is said to close.
-- A return is marked `late` only after its window has run out.
-- Only a statistician sets a window or a threshold, and only a district's own staff file its reports.
+The proofs take the store's word that it keeps and finds rows correctly. They cover the calls that
+return, so they don't rule out a panic, which fails its request and saves nothing.
+
+Proved of the saved data, for every route and job, including any that's added later:
+- A place in the sample passes only from a village that was missed or not sown, and only to a
+  reserve of its own group that has never held one. A replaced village never gets its place back. A
+  group starts as it was listed, and can't be removed once it has a report.
+- A village changes only as a report filed in the same change says, and each report takes effect as
+  it's filed, with its real author and time.
+- Each edition has the true figures of every group that its round has, each once, and of no other:
+  the planted and covered acres, the number of returns and the mean yields. These are stated from the
+  saved villages, and not by the code that works them out.
+- An edition is final exactly when each of those groups meets its threshold, and some area has a
+  return.
+- A closed round's latest edition has its current figures. Once a round has closed or its last day
+  has ended, a return that counts creates a revision, and stays out of the first edition. That last
+  proof starts from an empty store, so the rule is checked at every change too.
+- An edition or a filed report is never changed or removed. Only a closed round has editions.
+- Once a round has closed or its last day has ended, its schedule, its set of groups and their
+  thresholds are fixed.
+- Only an admin appoints staff, only a statistician sets a window or a threshold, and only a
+  district's own staff file its reports.
+
+Proved of the functions that the routes call. That a route passes them the right values, and sends
+what they return, is only tested:
+- A village and a reserve that replaced it never both count. A place carries its sampled village's
+  acres, and is counted once.
+- After a report or a new reserve, no place is vacant while a reserve could fill it. Which reserves
+  could, and the order in which they and the vacancies are taken, is only tested.
+- A result with possible dates is accepted however late it is, unless the village is recorded as not
+  sown. It's recorded as it was sent, and nothing takes it away.
+- The current estimate has the true figures, as an edition does. A group's gap is the least area
+  that would bring it to its threshold.
+- The chase list has one entry for each place with planted area whose holder's return is awaited,
+  and no other. So it has no reserve on standby, and no replaced village. `needs_reserve` has the
+  same for each place whose holder was missed or not sown.
+- Each entry of either list says how much smaller its group's gap would be with that return, and
+  the most comes first. On the chase list, a tie goes to the earlier harvest. Other ties are only
+  tested.
+- A village is marked `late` exactly when it owes a return and its window has run out. Lateness and
+  closing agree on when a day ends.
+- A round is handed to just those whose role and district allow the action. Asking for another
+  district's round gets the same refusal as if it didn't exist.
 
 Checked at every change, which is refused if it fails:
-- A closed round's latest edition has its current figures, so a late return that counts can't be
-  saved without a revision.
-- Only an admin appoints staff.
+- A village is listed once in a round. The proofs are about places, so it's this that stops one
+  village from holding two.
 
 Only tested:
-- Which acres a village carries, which reserve is called up, each chase entry's figure, and gathering
-  a round's groups for its estimate and its chase list. These are compared with a plain model.
-- The yields, which reports are refused, that a village is listed once in a round, the day and the
-  window that lateness is judged by, when a round closes, who may read what, and the JSON that's sent.
-- Reports that arrive together, crashes and disk faults, and the largest round that's allowed.
+- Each village's status and standing, both chase lists, the estimate, the editions and which reports
+  are refused, as the JSON gives them. These are compared with a plain model (src/model.tests) after
+  each of many generated reports, changes of plan, waits and crashes.
+- That days are Pakistan's, that the job closes a round on time, and the percentage that's shown.
+- That each route asks for the right permission, and that no reply tells someone outside a district
+  of its rounds or reports.
+- That the rules which run at each change refuse a bad one, and let a fair one through.
+- Reports that arrive together or race the close, crashes and disk faults, and the largest round
+  that's allowed.
