@@ -85,3 +85,17 @@ test "a longer window marks returns afresh" {
     expect okara.field.get("{okara.round}/villages/b").text_at("status") == "due"
   })
 }
+
+test "a reserve's result can't be withdrawn by way of the village that it replaced" {
+  with_server(() => {
+    okara = set_up("okara")
+    _ = okara.report("a", missed)
+    _ = okara.report("r1", harvested(100))
+    _ = okara.report("b", harvested(1000))
+    estimate = okara.supervisor.get("{okara.round}/estimate").body
+
+    reply = okara.report("a", `{"type":"not_sown"}`)
+    expect okara.supervisor.get("{okara.round}/estimate").body == estimate
+    expect reply.status() == 409 and reply.text_at("error") == "reserve_returned"
+  })
+}
