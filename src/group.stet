@@ -94,6 +94,7 @@ pub fn Group.status(self, at: Size, window: Window, today: time.Date) -> Status 
 pub fn Group.record(edit self, at: Size, report: Report, today: time.Date) {
   require at < @members.size
   claim @follows(old self) and @threshold == old @threshold
+  claim @keeps_returns_of(old self)
   claim if succeeds { uses_its_reserves(self, today) } else { self == old self }
 
   // It changes that village as the report says, and no other.
@@ -111,6 +112,7 @@ pub fn Group.record(edit self, at: Size, report: Report, today: time.Date) {
 
 pub fn Group.add_reserve(edit self, take village: Village, today: time.Date) {
   claim @follows(old self) and @threshold == old @threshold
+  claim @keeps_returns_of(old self)
   claim uses_its_reserves(self, today)
   claim @members.size == old @members.size + 1
     and @members[@members.size - 1].village == old village
@@ -198,6 +200,19 @@ pub fn Group.follows(self, before: Group) -> Bool {
         or (@members[holder].village.outcome is :missed | :not_sown
           and before.members.get(@holders[place])?.place is none)
     }
+}
+
+// Whether each return that had weight in the estimate of `before` still has some.
+pub fn Group.keeps_returns_of(self, before: Group) -> Bool {
+  claim never panics
+
+  every place, holder in before.holders {
+    not before.members[holder].village.has_return()
+      or before.members[place].village.outcome is :not_sown
+      or (@holders.get(place) == holder
+        and @members[holder].village.has_return()
+        and @members[place].village.outcome is not :not_sown)
+  }
 }
 
 // Whether no village has had news, each sampled one holds its own place, and each reserve is on

@@ -184,6 +184,13 @@ pub State is saved_state.Stored {
     kept_places = tx.keeps_rule("a place passes only to a reserve, and never back", places_are_kept)
     proved require kept_places
 
+    returns_are_kept = groups.all_changes(before.groups, (_, earlier, later) => {
+      if earlier is some(was) and later is some(group) { group.keeps_returns_of(was) } else { true }
+    })
+
+    kept_returns = tx.keeps_rule("a return that counts is never withdrawn", returns_are_kept)
+    proved require kept_returns
+
     // Otherwise a group could be removed and entered again, with its replaced villages back.
     only_unreported = groups.all_changes(before.groups, ((id, _), earlier, later) => {
       later is not none
