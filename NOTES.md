@@ -31,6 +31,7 @@ SPEC.md leaves these open. Each has the answer that the program gives today.
 10. An edition has the true figures of all its round's groups.
 11. Once a round has closed, its window, groups and thresholds are fixed.
 12. Field staff and supervisors learn nothing of other districts' rounds.
+13. A return that counts is never withdrawn, by a report about its own village or any other.
 
 ## Other rules
 - Days are Pakistan's (UTC+5). A return is in time through the last day of its window, which is 0 to
@@ -45,7 +46,8 @@ SPEC.md leaves these open. Each has the answer that the program gives today.
 - A reserve on standby may be reported on, but owes nothing and doesn't count. One that was called
   up, and is then missed or not sown, is replaced in turn.
 - A missed village that hasn't been replaced can still send a result, which counts.
-- A sampled village that wasn't sown leaves the planted area, and calls up no reserve.
+- A sampled village that wasn't sown leaves the planted area, and calls up no reserve. It can't be
+  reported as not sown once a reserve's result counts in its place.
 - A return closes its own acres of its group's gap, or the whole gap if that's less. On the chase
   list, a tie goes to the earlier due date and then the village's code. Crops that are still growing
   are listed too, and returns from groups that have met their thresholds come last.

@@ -6,7 +6,7 @@ import time
 import server/store
 import ./calendar { Window }
 import ./code { Code }
-import ./village { Acres, Report, Status, Village }
+import ./village { Acres, Refusal, Report, Status, Village }
 
 pub type Percent = Decimal(2)
 pub type Threshold = Percent where 0 < it <= 100
@@ -106,6 +106,12 @@ pub fn Group.record(edit self, at: Size, report: Report, today: time.Date) {
       }
   }
 
+  // A reserve's result is weighted by this village's area, and would leave the estimate with it.
+  is_replaced_sample = at < @holders.size and @holders[at] != at
+  if report is :not_sown and is_replaced_sample and @is_covered(at) {
+    fail Refusal.reserve_returned
+  }
+
   @members[at].village = @members[at].village.after(report, today)
   @call_up_reserves(today)
 }
@@ -154,6 +160,11 @@ fn Group.largest_vacancy(self) -> Size? {
 }
 
 pub fn Group.places(self) -> List<Size> { List.filled_by(@holders.size, place => place) }
+
+// Whether the place needs a return, and has one from its holder.
+pub fn Group.is_covered(self, place: Size) -> Bool {
+  @acres_of(place) > 0 and @holder(place).has_return()
+}
 
 // Whether the place needs a return that its holder has yet to send.
 pub fn Group.is_owed(self, place: Size) -> Bool {

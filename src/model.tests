@@ -66,6 +66,10 @@ pub type News =
 // Takes in news of a village, or returns the code of its refusal.
 pub fn Model.hear(edit self, at: Int, news: News) -> Text? {
   today = @today
+  has_reserve_result = @rows[at].is_replaced
+    and @rows.any(other => other.stands_for == at and other.kg() is not none and @weight(other) > 0)
+  if has_reserve_result and news is :not_sown { return "reserve_returned" }
+
   edit row = @rows[at]
   if row.kg() is not none and news is :not_sown | :ripens(_) | :missed { return "already_returned" }
   if row.crop is :bare and news is :ripens(_) | :cut(_, _) | :missed { return "not_sown" }

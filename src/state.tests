@@ -225,6 +225,18 @@ test "a saved group's sample can't be swapped, cut or added to" {
     == only_to_reserves
 }
 
+test "a return that counts can't be withdrawn, even by taking its place's area away" {
+  var before = planned()
+  miss_harvest(edit before)
+  var unsown = before.groups.get(("wheat", "canal")) else panic("the round has that group")
+  apply(edit before, "r1", measured(900))
+
+  send(edit unsown, "a", :not_sown)
+  if each(true, false) { send(edit unsown, "r1", measured(900)) }
+  expect broken_rule(before, "farid", state => state.groups.put(("wheat", "canal"), unsown))
+    == "a return that counts is never withdrawn"
+}
+
 test "a new group has no news in it" {
   var hill = Group(80, [listed("h", 5)])
   send(edit hill, "h", each(:missed, measured(900)))

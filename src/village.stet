@@ -44,6 +44,7 @@ pub table Refusal       | reason: Literal {
   harvest_before_sowing | "The harvest date would be before the sowing date."
   not_sown              | "The village is recorded as not sown. Report its sowing first."
   already_returned      | "The village has a result. To correct it, send another result."
+  reserve_returned      | "The reserve that replaced the village has a result, which counts."
 }
 
 pub fn Village.planted_acres(self) -> Acres {
