@@ -178,3 +178,23 @@ test "a return that races the close is in the first edition, or else has a revis
     }
   })
 }
+
+test "a reserve's result doesn't count for a village that turned out not to be sown"
+    with scenarios {
+  with_server(() => {
+    okara = closed_early()
+    _ = okara.report("a", missed)
+    _ = okara.report("a", `{"type":"not_sown"}`)
+    issued = editions_of(okara).body
+
+    reply = okara.report("r1", harvested(700))
+    expect editions_of(okara).int_at("items.0.estimate.groups.1.returns") == 0
+    expect editions_of(okara).body == issued
+    expect reply.text_at("status") == "received" and reply.json_at("counts") == "false"
+
+    // The result was kept, so it counts if the village had a crop after all.
+    _ = okara.report("a", `{"type":"sowing","sown_on":"2026-11-15","acres":90}`)
+    expect editions_of(okara).int_at("items.0.estimate.groups.1.returns") == 1
+    expect okara.field.get("{okara.round}/villages/r1").json_at("counts") == "true"
+  })
+}
