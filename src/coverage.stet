@@ -19,6 +19,9 @@ pub fn Coverage.new(code: Code, group: Group) -> Coverage {
   claim result.planted >= 0 and (result.kg_per_acre else 0) >= 0
   claim result.planted == group.places().sum(place => group.acres_of(place))
 
+  // The figures never claim a return that they don't rest on.
+  claim (result.returns > 0) == (result.covered > 0)
+
   // Each place is counted once, and only for its holder's return.
   claim result.covered == group.places()
     .filter(place => group.counts(group.holders[place]))
@@ -72,6 +75,7 @@ pub spec fn area_of(group: Group, place: Int) -> Int {
 }
 
 pub spec fn return_for(group: Group, place: Int) -> Return? {
+  if area_of(group, place) == 0 { return none }
   holder = try group.members.get(try group.holders.get(place))
   if holder.village.outcome is :returned(sent) { sent } else { none }
 }

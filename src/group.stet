@@ -67,7 +67,11 @@ pub fn Group.counts(self, at: Size) -> Bool {
     }
   }
 
-  claim result == (@holders.has(at) and @members[at].village.outcome is :returned(_))
+  claim result
+    == (@members[at].village.outcome is :returned(_) and any place, holder in @holders {
+      holder == at and @members[place].village.outcome is not :not_sown
+    })
+
   claim if result { @standing(at) is :active }
 
   @standing(at) is :active and @members[at].village.has_return()
