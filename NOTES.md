@@ -47,7 +47,8 @@ SPEC.md leaves these open. Each has the answer that the program gives today.
   up, and is then missed or not sown, is replaced in turn.
 - A missed village that hasn't been replaced can still send a result, which counts.
 - A sampled village that wasn't sown leaves the planted area, and calls up no reserve. It can't be
-  reported as not sown once a reserve's result counts in its place.
+  reported as not sown once a reserve's result counts in its place. A reserve that had already been
+  called up stays in that place, where it owes nothing and doesn't count.
 - A return closes its own acres of its group's gap, or the whole gap if that's less. On the chase
   list, a tie goes to the earlier due date and then the village's code. Crops that are still growing
   are listed too, and returns from groups that have met their thresholds come last.

@@ -27,12 +27,12 @@ pub fn Coverage.new(code: Code, group: Group) -> Coverage {
     .filter(place => group.counts(group.holders[place]))
     .sum(place => group.acres_of(place))
 
-  returned = group.places().filter(place => group.holder(place).has_return())
+  returned = group.places().filter(place => group.is_covered(place))
 
   // The helpers agree with the spec functions on each place, and so their sums do too.
   prove group.places() == range_list(0, group.holders.size)
   prove every place in 0..group.holders.size {
-    group.holder(place).has_return() == (return_for(group, place) is not none)
+    group.is_covered(place) == (return_for(group, place) is not none)
       and group.counts(group.holders[place]) == (return_for(group, place) is not none)
       and group.acres_of(place).units == area_of(group, place)
   }

@@ -57,7 +57,7 @@ fn returns_of(group: Group) -> Int {
   claim result == coverage.returns_in(group)
   claim never panics
 
-  group.holders.count(at => group.members[at].village.has_return())
+  group.places().count(place => group.is_covered(place))
 }
 
 fn is_revised(before: State, after: State, round_id: Str) -> Bool {

@@ -74,7 +74,7 @@ pub fn Group.counts(self, at: Size) -> Bool {
 
   claim if result { @standing(at) is :active }
 
-  @standing(at) is :active and @members[at].village.has_return()
+  @members[at].place is some(held) and @holders[held] == at and @is_covered(held)
 }
 
 // A village that the estimate doesn't need, such as a reserve on standby, is never due or late.

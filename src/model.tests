@@ -143,7 +143,7 @@ fn mean(items: [(Int, Int)]) -> Figure? {
 }
 
 fn Model.figures(self, group: Text) -> GroupFigures {
-  active = @rows.filter(row => row.group == group and row.is_active())
+  active = @rows.filter(row => row.group == group and @weight(row) > 0)
   returns = active.filter_map(row => row.kg().map(kg => (@weight(row), kg)))
   (planted, covered) = (active.sum(row => @weight(row)), returns.sum(item => item.0))
   shortfall = planted * @thresholds[group] - covered * 100_00
@@ -219,7 +219,7 @@ pub fn Model.village(self, at: Int) -> Village {
     },
     replaced_by: if row.is_replaced { holder?.code } else { none },
     status: @status(row),
-    counts: row.is_active() and row.kg() is not none,
+    counts: @weight(row) > 0 and row.kg() is not none,
     acres: Figure.units(if row.crop is :bare { 0 } else { row.acres }),
     sown_on: row.sown_day.map(date),
     harvest_on: date(row.harvest_day),
