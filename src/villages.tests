@@ -99,3 +99,16 @@ test "a reserve's result can't be withdrawn by way of the village that it replac
     expect reply.status() == 409 and reply.text_at("error") == "reserve_returned"
   })
 }
+
+test "a village that was bare, and is sown after its listed harvest date, can still be reported" {
+  with_server(() => {
+    okara = set_up("okara")
+    _ = okara.report("a", `{"type":"not_sown"}`)
+    wait(day * 4)
+
+    dated = okara.report("a", `{"type":"harvest_date","harvest_on":"2027-06-01"}`)
+    expect dated.status() == 201 and dated.text_at("status") == "not_sown"
+    sown = okara.report("a", `{"type":"sowing","sown_on":"2027-03-04","acres":420}`)
+    expect sown.json_at("acres") == "420.00" and sown.text_at("status") == "growing"
+  })
+}
