@@ -84,6 +84,10 @@ pub fn Village.after(self, report: Report, today: time.Date) -> Village {
     result.acres == if report is :sowing(sowing) { sowing.acres } else { @acres }
   }
 
+  claim if succeeds and not @was_sown_after(@harvest_on) {
+    not result.was_sown_after(result.harvest_on)
+  }
+
   // However late a result is, it's taken.
   claim if report is :result(measured)
       and @outcome is not :not_sown
@@ -121,6 +125,36 @@ fn Village.refusal(self, report: Report, today: time.Date) -> Refusal? {
 }
 
 fn Village.was_sown_after(self, day: Date) -> Bool { @sown_on is some(sown_on) and sown_on > day }
+
+// Whatever was listed or reported before, a true sowing and harvest can be recorded, in one order
+// or the other. Once a village has a result, its harvest date is corrected by another result.
+pub proof fn true_dates_can_be_reported(
+  village: Village,
+  sowing: Sowing,
+  harvest: Measurement,
+  today: time.Date,
+) {
+  require not village.was_sown_after(village.harvest_on)
+  require sowing.sown_on <= today, sowing.sown_on <= harvest.harvest_on
+  claim if not village.has_return() {
+    village.takes_both(
+      :sowing(sowing),
+      :harvest_date(HarvestDate { harvest_on: harvest.harvest_on }),
+      today,
+    )
+  } else if harvest.harvest_on <= today {
+    village.takes_both(:sowing(sowing), :result(harvest), today)
+  }
+}
+
+spec fn Village.takes_both(self, one: Report, other: Report, today: time.Date) -> Bool {
+  @takes_in_turn(one, other, today) or @takes_in_turn(other, one, today)
+}
+
+spec fn Village.takes_in_turn(self, first: Report, second: Report, today: time.Date) -> Bool {
+  _ = @after(first, today).after(second, today) catch _ { return false }
+  true
+}
 
 // The last day on which the return is in time.
 pub fn Village.due_on(self, window: Window) -> time.Date {
