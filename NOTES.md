@@ -40,6 +40,8 @@ SPEC.md leaves these open. Each has the answer that the program gives today.
   came. A result can't be withdrawn, and a crop that failed is a result of 0.
 - A sowing or a result can't be dated in the future, nor a harvest before its sowing. A harvest can
   be reported missed before its date, since a farmer may cut early.
+- To report a sowing that's after a village's harvest date, move that date first. A village that's
+  recorded as not sown takes a harvest date or a sowing, and refuses a result or a missed harvest.
 - Reserves are called up in the order that they were listed, and the largest vacancy is filled first.
   A reserve is passed over if it was missed or not sown, or if its harvest date has gone by with no
   result. A vacancy is filled as soon as a reserve can fill it.

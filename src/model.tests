@@ -72,7 +72,7 @@ pub fn Model.hear(edit self, at: Int, news: News) -> Text? {
 
   edit row = @rows[at]
   if row.kg() is not none and news is :not_sown | :ripens(_) | :missed { return "already_returned" }
-  if row.crop is :bare and news is :ripens(_) | :cut(_, _) | :missed { return "not_sown" }
+  if row.crop is :bare and news is :cut(_, _) | :missed { return "not_sown" }
   if news is :sown(day, _) | :cut(day, _) and day > today { return "future_date" }
 
   var next = copy row

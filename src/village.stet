@@ -114,7 +114,7 @@ pub fn Village.after(self, report: Report, today: time.Date) -> Village {
 fn Village.refusal(self, report: Report, today: time.Date) -> Refusal? {
   match report {
     :not_sown | :harvest_date(_) | :missed if @has_return() => :already_returned
-    :harvest_date(_) | :result(_) | :missed if @outcome is :not_sown => :not_sown
+    :result(_) | :missed if @outcome is :not_sown => :not_sown
     :sowing(sowing) if sowing.sown_on > today => :future_date
     :result(measured) if measured.harvest_on > today => :future_date
     :sowing(sowing) if sowing.sown_on > @harvest_on => :harvest_before_sowing

@@ -23,7 +23,8 @@ test "a return is judged by the day that it first came, even once it's corrected
 test "a sowing report replaces the listed area, and takes back a report of no crop" {
   bare = listed("a", 100).after(:not_sown, april(1))
   expect bare.planted_acres() == 0 and bare.status(7, april(30)) == :not_sown
-  expect bare.after(each(ripens(12), measured(900), :missed), april(12)) fails :not_sown
+  expect bare.after(each(measured(900), :missed), april(12)) fails :not_sown
+  expect bare.after(ripens(12), april(12)) == Village { ..bare, harvest_on: april(12) }
 
   resown = bare.after(sown(2), april(2))
   expect resown.planted_acres() == 80 and resown.status(7, april(2)) == :growing
