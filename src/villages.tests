@@ -1,5 +1,5 @@
 import tasks
-import server/scenarios { day, wait }
+import server/scenarios { day, kill, start, wait }
 import ./bureau { harvested, missed, set_up, with_server }
 
 with scenarios
@@ -110,5 +110,26 @@ test "a village that was bare, and is sown after its listed harvest date, can st
     expect dated.status() == 201 and dated.text_at("status") == "not_sown"
     sown = okara.report("a", `{"type":"sowing","sown_on":"2027-03-04","acres":420}`)
     expect sown.json_at("acres") == "420.00" and sown.text_at("status") == "growing"
+  })
+}
+
+test "one account can't fill the store with corrections, or use up anyone else's" {
+  with_server(() => {
+    okara = set_up("okara")
+    _ = okara.statistician.post("{okara.round}/close", "")
+    for kg in 1..=208 { expect okara.report("a", harvested(kg)).status() == 201 }
+    last = simulate(only: [], () => tasks.map([1, 2, 3], kg => okara.report("a", harvested(kg))))
+    expect last.map(reply => reply.status()).sorted() == [201, 201, 429]
+
+    kill()
+    start([])
+    expect okara.report("a", harvested(900)).text_at("error") == "too_many_reports"
+    expect okara.supervisor.get("{okara.round}/editions").int_at("items.0.number") == 211
+
+    // Ordinary work goes on, and the account can correct that village again the next day.
+    expect okara.report("b", harvested(900)).status() == 201
+    expect okara.supervisor.post("{okara.round}/villages/a/reports", harvested(900)).status() == 201
+    wait(10h)
+    expect okara.report("a", harvested(950)).status() == 201
   })
 }
