@@ -1,7 +1,28 @@
 // What `State.rules` asks of a village and the reports about it.
 part of state
 
-pub type Reports = store.Table<(Text, Code, Int), FiledReport>
+// Reports and their revisions are kept for good, so they need a limit. It's only on *extra*
+// reports, which come after a village has had many, so that one person can still enter a whole
+// round in a day.
+const usual_reports_per_village = 10
+const max_extra_reports_per_day = 200
+
+pub data ReportIndexes { extra: store.Index<(Text, time.Date)> }  // by author and day
+
+pub ReportIndexes is store.Indexes<(Text, Code, Int), FiledReport> {
+  fn add_keys(edit self, key: (Text, Code, Int), filed: FiledReport) {
+    (_, _, number) = key
+    if number > usual_reports_per_village {
+      @extra.add((filed.filed_by, calendar.day_of(filed.filed_at)))
+    }
+  }
+}
+
+pub type Reports = store.Table<(Text, Code, Int), FiledReport, store.InMemory, ReportIndexes>
+
+fn extra_reports(reports: Reports, author: Str, now: Moment) -> Int {
+  reports.count_by(it => it.extra, (author, calendar.day_of(now)))
+}
 
 // Whether each of the group's villages is as it was, or as a report that's new in this change
 // leaves it. One that has just been added has had no news.

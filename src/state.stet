@@ -1,6 +1,7 @@
 // The stored data, and the rules that every change to it follows.
 part edition_rules, report_rules
 
+import time
 import server/saved_state { Tx }
 import server/store
 import ./calendar { Date, Window }
@@ -59,7 +60,7 @@ pub type State {
   pub groups: store.Table<(Text, Code), Group, store.InMemory, GroupIndexes> = store.Table(),
 
   // by round id, village and number
-  pub reports: store.Table<(Text, Code, Int), FiledReport> = store.Table(),
+  pub reports: Reports = store.Table(),
 
   // by round id and number
   pub editions: store.Table<(Text, Int), Edition> = store.Table(),
@@ -221,6 +222,14 @@ pub State is saved_state.Stored {
 
     kept_applied = tx.keeps_rule("a report takes effect as it's filed", are_applied)
     proved require kept_applied
+
+    are_limited = reports.all_changes(before.reports, ((_, _, number), _, _) => {
+      number <= usual_reports_per_village
+        or extra_reports(reports, tx.user_id, tx.now) <= max_extra_reports_per_day
+    })
+
+    kept_limit = tx.keeps_rule("an account files only so many extra reports a day", are_limited)
+    proved require kept_limit
 
     is_current = rounds.all_changes(before.rounds, (id, _, _) => not after.needs_edition(id))
       and groups.all_changes(before.groups, ((id, _), _, _) => not after.needs_edition(id))
