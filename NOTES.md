@@ -32,6 +32,7 @@ SPEC.md leaves these open. Each has the answer that the program gives today.
 11. Once a round has closed, its window, groups and thresholds are fixed.
 12. Field staff and supervisors learn nothing of other districts' rounds.
 13. A return that counts is never withdrawn, by a report about its own village or any other.
+14. Beyond each village's first 10 reports, an account files at most 200 in a day. Any more get 429.
 
 ## Other rules
 - Days are Pakistan's (UTC+5). A return is in time through the last day of its window, which is 0 to

@@ -1,9 +1,8 @@
 // What `State.rules` asks of a village and the reports about it.
 part of state
 
-// Reports and their revisions are kept for good, so they need a limit. It's only on *extra*
-// reports, which come after a village has had many, so that one person can still enter a whole
-// round in a day.
+// Reports and their revisions are kept for good, so they need a limit. It's only on the *extra*
+// reports that follow a village's usual number, so one person can still enter a round in a day.
 const usual_reports_per_village = 10
 const max_extra_reports_per_day = 200
 
@@ -22,6 +21,17 @@ pub type Reports = store.Table<(Text, Code, Int), FiledReport, store.InMemory, R
 
 fn extra_reports(reports: Reports, author: Str, now: Moment) -> Int {
   reports.count_by(it => it.extra, (author, calendar.day_of(now)))
+}
+
+pub fn State.has_room_for_report(
+  self,
+  round_id: Str,
+  village: Code,
+  author: Str,
+  now: Moment,
+) -> Bool {
+  @reports.count_under((round_id, village)) < usual_reports_per_village
+    or extra_reports(@reports, author, now) < max_extra_reports_per_day
 }
 
 // Whether each of the group's villages is as it was, or as a report that's new in this change

@@ -287,3 +287,16 @@ test "a village can't be its own reserve, or be in two of a round's groups" {
   expect planned().groups.has_conflict(("wheat", "hill"), Group(80, [listed(each("a", "r1"), 5)]))
   expect not planned().groups.has_conflict(("gram", "hill"), Group(80, [listed("a", 5)]))
 }
+
+test "an account's extra reports are limited over all its rounds, and its others aren't" {
+  var before = planned()
+  filed = FiledReport { report: :missed, filed_by: "farid", filed_at: harvest_time }
+  miss_harvest(edit before)
+  for number in 2..=9 { before.reports.insert(("wheat", "a", number), filed) }
+  for round in 0..200 { before.reports.insert(("gram-{round}", "a", 11), filed) }
+  expect broken_rule(before, "farid", state => state.file("wheat", "a", filed)) is none
+
+  before.file("wheat", "a", filed)
+  expect broken_rule(before, "farid", state => state.file("wheat", "a", filed))
+    == "an account files only so many extra reports a day"
+}

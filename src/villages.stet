@@ -114,6 +114,14 @@ fn file_report(
       fail error.conflict("{refusal.reason}", code: "{refusal}")
     }
 
+    if not state.has_room_for_report(id, code, tx.user_id, tx.now) {
+      fail error.new(
+        429,
+        "You've sent too many corrections today. Try tomorrow, or ask a colleague.",
+        code: "too_many_reports",
+      )
+    }
+
     spec reports_before = state.reports
     filed = FiledReport { report, filed_by: tx.user_id, filed_at: tx.now }
     state.file(id, code, filed)

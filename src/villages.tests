@@ -1,6 +1,6 @@
 import tasks
 import server/scenarios { day, kill, start, wait }
-import ./bureau { harvested, missed, set_up, with_server }
+import ./bureau { group_of, harvested, listing, missed, set_up, with_server }
 
 with scenarios
 
@@ -131,5 +131,26 @@ test "one account can't fill the store with corrections, or use up anyone else's
     expect okara.supervisor.post("{okara.round}/villages/a/reports", harvested(900)).status() == 201
     wait(10h)
     expect okara.report("a", harvested(950)).status() == 201
+  })
+}
+
+test "one account can enter a whole district's reports in a day, and correct each result" {
+  with_server(() => {
+    okara = set_up("okara")
+    reports: List<Text> = [
+      `{"type":"sowing","sown_on":"2026-11-15","acres":4}`,
+      `{"type":"harvest_date","harvest_on":"2027-03-01"}`,
+      harvested(25),
+      harvested(1000),
+    ]
+
+    for number in 0..21 {
+      codes = List.filled_by(10, at => "v{number}-{at}")
+      group = group_of("g{number}", codes.map(code => listing(code, 5)), [])
+      expect okara.statistician.post("{okara.round}/groups", group).status() == 201
+      for code in codes {
+        for report in reports { expect okara.report(code, report).status() == 201 }
+      }
+    }
   })
 }
