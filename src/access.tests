@@ -11,8 +11,9 @@ with scenarios
 
 // A district, with an open round and a closed one.
 fn set_up_district(name: Str) -> Customer {
-  (district, admin) = (set_up(name), log_in("admin"))
+  admin = log_in("admin")
   (spare, spare_id) = appoint("{name}-spare", "supervisor", [name])
+  district = set_up(name)
   _ = district.report("a", `{"type":"sowing","sown_on":"2026-11-15","acres":420}`)
   _ = district.report("a", `{"type":"harvest_date","harvest_on":"2027-03-01"}`)
   _ = district.report("b", missed)

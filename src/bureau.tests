@@ -44,6 +44,8 @@ pub data District {
 // Opens a round with a window of 3 days, which closes on 10 March. It has two groups.
 pub fn set_up(district: Str) -> District {
   statistician = appoint("{district}-sana", "statistician", []).0
+  supervisor = appoint("{district}-saima", "supervisor", [district]).0
+  field = appoint("{district}-farid", "field", [district]).0
   round = "/rounds/{statistician.post("/rounds", wheat_round(district)).text_at("id")}"
   canal = group_of(
     "canal",
@@ -55,12 +57,7 @@ pub fn set_up(district: Str) -> District {
     expect statistician.post("{round}/groups", group).status() == 201
   }
 
-  District {
-    statistician,
-    supervisor: appoint("{district}-saima", "supervisor", [district]).0,
-    field: appoint("{district}-farid", "field", [district]).0,
-    round,
-  }
+  District { statistician, supervisor, field, round }
 }
 
 // A village whose harvest is on 2 March.
