@@ -14,7 +14,6 @@ pub fn end_of(day: Date) -> Moment { day.start_of_day() + 24h - utc_offset }
 
 // Lateness goes by `day_of`, and closing by `end_of`, so they have to agree on when a day ends.
 pub proof fn a_day_lasts_until_its_end(day: Date, moment: Moment) {
-  require Moment.epoch() <= moment <= end_of(day) + 24h * 1000
   claim (day_of(moment) <= day) == (moment < end_of(day))
 }
 

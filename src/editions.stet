@@ -25,6 +25,11 @@ pub fn close(edit state: State, round_id: Str, now: Moment) {
 }
 
 pub fn close_if_due(edit state: State, round_id: Str, now: Moment) {
+  claim if (old state).rounds.row(round_id) is some(was) {
+    state.rounds.row(round_id)?.is_closed
+      == (was.is_closed or now >= calendar.end_of(was.closes_on))
+  }
+
   claim every id: Text {
     if (old state).is_up_to_date_on(id) { state.is_up_to_date_on(id) }
   }

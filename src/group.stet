@@ -110,6 +110,11 @@ pub fn Group.record(edit self, at: Size, report: Report, today: time.Date) {
       }
   }
 
+  // A result is taken however late it is, even from a village that's replaced or on standby.
+  claim if report is :result(measured) and (old @members)[at].village.could_have(measured, today) {
+    succeeds
+  }
+
   // A reserve's result is weighted by this village's area, and would leave the estimate with it.
   is_replaced_sample = at < @holders.size and @holders[at] != at
   if report is :not_sown and is_replaced_sample and @is_covered(at) {

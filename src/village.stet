@@ -84,16 +84,27 @@ pub fn Village.after(self, report: Report, today: time.Date) -> Village {
     result.acres == if report is :sowing(sowing) { sowing.acres } else { @acres }
   }
 
+  // A village loses its place, leaves the planted area or gets more time only as staff have said.
+  claim if succeeds {
+    (result.outcome is :missed)
+      == (report is :missed or (@outcome is :missed and report is :sowing(_) | :harvest_date(_)))
+  }
+
+  claim if succeeds {
+    (result.outcome is :not_sown)
+      == (report is :not_sown or (@outcome is :not_sown and report is not :sowing(_)))
+  }
+
+  claim if succeeds and report is not :result(_) {
+    result.harvest_on == if report is :harvest_date(date) { date.harvest_on } else { @harvest_on }
+  }
+
   claim if succeeds and not @was_sown_after(@harvest_on) {
     not result.was_sown_after(result.harvest_on)
   }
 
   // However late a result is, it's taken.
-  claim if report is :result(measured)
-      and @outcome is not :not_sown
-      and (@sown_on else measured.harvest_on) <= measured.harvest_on <= today {
-    succeeds
-  }
+  claim if report is :result(measured) and @could_have(measured, today) { succeeds }
 
   if @refusal(report, today) is some(refusal) { fail refusal }
   match report {
@@ -109,6 +120,10 @@ pub fn Village.after(self, report: Report, today: time.Date) -> Village {
     }
     :missed => Village { ..self, outcome: :missed }
   }
+}
+
+pub spec fn Village.could_have(self, measured: Measurement, today: time.Date) -> Bool {
+  @outcome is not :not_sown and (@sown_on else measured.harvest_on) <= measured.harvest_on <= today
 }
 
 fn Village.refusal(self, report: Report, today: time.Date) -> Refusal? {
