@@ -17,6 +17,23 @@ SPEC.md leaves these open. Each has the answer that the program gives today.
 - **How is the estimate worked out?** A group's yield is the mean of its counted returns, weighted
   by acres. The district's is the mean of those yields, weighted by each group's planted acres. A
   group with no return is left out, so a provisional estimate may speak for only part of a district.
+- **May staff see a reserve's result before they say that a harvest was missed?** They may, so they
+  can choose between its yield and one that they haven't sent. The alternatives are to refuse results
+  from reserves on standby, or to have a supervisor confirm a miss.
+- **May an area be corrected once its yield is known?** Yes, even by a sowing report for a replaced
+  village, so staff can shrink a result's weight to almost nothing. The alternative is to fix the area
+  when the result comes, or to have a statistician approve the change.
+- **May a correction clear a late mark?** Yes. Lateness goes by the latest harvest date, even if a
+  corrected result puts that after the day on which the first result came. The alternative is that a
+  return stays late once it has been.
+- **May a statistician lower a threshold, or remove a silent group, after seeing the returns?** Yes,
+  until the round closes, and either can make it final. No history of the plan is kept. The
+  alternative is to fix the plan at the first report.
+- **Can a round that was closed by mistake be done again?** No, even if it has no groups, since a
+  district has one round for a crop and a season. The alternative is to let one be annulled.
+- **Who may make an account?** Anyone, at 600 an hour from an address, and none is ever removed, not
+  even an admin's. A stranger can take a name that looks like a colleague's, so an admin should get
+  the id from the person whom they appoint. The alternative is to join only by invitation.
 
 ## Rules that must always hold
 1. A reserve replaces one village from its own sampling group, and the two never both count.

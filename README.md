@@ -97,9 +97,12 @@ Proved of the saved data, for every route and job, including any that's added la
   group starts as it was listed, and can't be removed once it has a report.
 - A village changes only as a report filed in the same change says, and each report takes effect as
   it's filed, with its real author and time.
+- A return that counts goes on counting, though its yield and its place's area can be corrected.
+- Beyond each village's first 10 reports, an account files at most 200 in a day.
 - Each edition has the true figures of every group that its round has, each once, and of no other:
   the planted and covered acres, the number of returns and the mean yields. These are stated from the
-  saved villages, and not by the code that works them out.
+  saved villages, and not by the code that works them out. A result whose place has no planted area
+  is in none of them.
 - An edition is final exactly when each of those groups meets its threshold, and some area has a
   return.
 - A closed round's latest edition has its current figures. Once a round has closed or its last day
@@ -119,6 +122,9 @@ what they return, is only tested:
   could, and the order in which they and the vacancies are taken, is only tested.
 - A result with possible dates is accepted however late it is, unless the village is recorded as not
   sown. It's recorded as it was sent, and nothing takes it away.
+- A village is missed or not sown, or has a new harvest date, just when its reports say so.
+- The checks on a village's dates never shut out the truth: a sowing and a harvest with possible
+  dates pass them, in one order or the other.
 - The current estimate has the true figures, as an edition does. A group's gap is the least area
   that would bring it to its threshold.
 - The chase list has one entry for each place with planted area whose holder's return is awaited,
@@ -143,6 +149,7 @@ Only tested:
 - That days are Pakistan's, that the job closes a round on time, and the percentage that's shown.
 - That each route asks for the right permission, and that no reply tells someone outside a district
   of its rounds or reports.
+- That the daily limit refuses only the reports that are over it, which may include a result.
 - That the rules which run at each change refuse a bad one, and let a fair one through.
 - Reports that arrive together or race the close, crashes and disk faults, and the largest round
   that's allowed.
