@@ -1,39 +1,7 @@
 # Notes
 
 ## Open questions
-SPEC.md leaves these open. Each has the answer that the program gives today.
-
-- **Whose area does a reserve carry?** That of the sampled village it stands for. If it carried its
-  own, missing a large village would shrink the planted area, and could make a district final
-  without one more return.
-- **What is "planted area"?** That of a group's sampled villages: the acres in each one's sowing
-  report, or until there is one, the acres that the statistician listed. So silence never shrinks it.
-- **When is a harvest missed?** When field staff or a supervisor say so. A return that's only late
-  calls up no reserve, since the measurement may be on its way.
-- **What if a replaced village sends a result after all?** It's kept, and never counts. Otherwise
-  someone could choose between two results after seeing both.
-- **Does a group where nothing was sown meet its threshold?** Yes, as it has nothing to measure. But
-  a district is never final unless some of its area has a return.
-- **How is the estimate worked out?** A group's yield is the mean of its counted returns, weighted
-  by acres. The district's is the mean of those yields, weighted by each group's planted acres. A
-  group with no return is left out, so a provisional estimate may speak for only part of a district.
-- **May staff see a reserve's result before they say that a harvest was missed?** They may, so they
-  can choose between its yield and one that they haven't sent. The alternatives are to refuse results
-  from reserves on standby, or to have a supervisor confirm a miss.
-- **May an area be corrected once its yield is known?** Yes, even by a sowing report for a replaced
-  village, so staff can shrink a result's weight to almost nothing. The alternative is to fix the area
-  when the result comes, or to have a statistician approve the change.
-- **May a correction clear a late mark?** Yes. Lateness goes by the latest harvest date, even if a
-  corrected result puts that after the day on which the first result came. The alternative is that a
-  return stays late once it has been.
-- **May a statistician lower a threshold, or remove a silent group, after seeing the returns?** Yes,
-  until the round closes, and either can make it final. No history of the plan is kept. The
-  alternative is to fix the plan at the first report.
-- **Can a round that was closed by mistake be done again?** No, even if it has no groups, since a
-  district has one round for a crop and a season. The alternative is to let one be annulled.
-- **Who may make an account?** Anyone, at 600 an hour from an address, and none is ever removed, not
-  even an admin's. A stranger can take a name that looks like a colleague's, so an admin should get
-  the id from the person whom they appoint. The alternative is to join only by invitation.
+None. The owner's answers are under Settled, at the end.
 
 ## Rules that must always hold
 1. A reserve replaces one village from its own sampling group, and the two never both count.
@@ -50,6 +18,8 @@ SPEC.md leaves these open. Each has the answer that the program gives today.
 12. Field staff and supervisors learn nothing of other districts' rounds.
 13. A return that counts is never withdrawn, by a report about its own village or any other.
 14. Beyond each village's first 10 reports, an account files at most 200 in a day. Any more get 429.
+15. Once a round has a result, none of its groups is removed and none of its thresholds changes.
+16. A round stays with the district, crop and season that it was opened for, and never disappears.
 
 ## Other rules
 - Days are Pakistan's (UTC+5). A return is in time through the last day of its window, which is 0 to
@@ -75,6 +45,12 @@ SPEC.md leaves these open. Each has the answer that the program gives today.
 - `needs_reserve` is also ordered by the gap that each entry would close. There a tie goes to the
   group's code, and then to the order in which the sample was listed.
 - Changing an open round's window marks all its returns afresh, including those already received.
+- A round has a result once one is filed for any of its villages, whether or not it counts. Other
+  kinds of report, a refused result and another round's results lock nothing. Removing a group or
+  changing a threshold then gets 409 `results_filed`, even for a group that's added later, but only
+  if no other refusal applies. Sending the value that a threshold already has succeeds.
+- Closing a round early gets 409 `no_groups` if it's open and has no groups. An empty round still
+  closes when its last day ends. No round is ever reopened or annulled.
 - A closed round still takes reports and new reserves. Any of those that changes the figures creates
   a revision, and no other does. A corrected area can make a revision provisional after a final
   edition.
@@ -85,3 +61,31 @@ SPEC.md leaves these open. Each has the answer that the program gives today.
   an acre, and dates are in the years 2000 to 2999.
 - Anyone may make an account, which can see nothing until an admin appoints it. Someone who forgets
   their password makes another, and the admin moves their posting to it.
+
+### Settled
+SPEC.md leaves these open, and the owner has settled them.
+
+- **Whose area does a reserve carry?** That of the sampled village it stands for. If it carried its
+  own, missing a large village would shrink the planted area, and could make a district final
+  without one more return.
+- **What is "planted area"?** That of a group's sampled villages: the acres in each one's sowing
+  report, or until there is one, the acres that the statistician listed. So silence never shrinks it.
+- **When is a harvest missed?** When field staff or a supervisor say so. A return that's only late
+  calls up no reserve, since the measurement may be on its way.
+- **What if a replaced village sends a result after all?** It's kept, and never counts. Otherwise
+  someone could choose between two results after seeing both.
+- **Does a group where nothing was sown meet its threshold?** Yes, as it has nothing to measure. But
+  a district is never final unless some of its area has a return.
+- **How is the estimate worked out?** A group's yield is the mean of its counted returns, weighted
+  by acres. The district's is the mean of those yields, weighted by each group's planted acres. A
+  group with no return is left out, so a provisional estimate may speak for only part of a district.
+- **May staff see a standby reserve's yield before they report a missed harvest?** Yes. Here and in
+  the next two, honest corrections must get through, and the reports show who said what and when.
+- **May an area be corrected once its yield is known?** Yes, even by a sowing report for a replaced
+  village.
+- **May a corrected harvest date clear a late mark?** Yes. Lateness goes by the latest harvest date,
+  even if a corrected result puts that after the day on which the first result came.
+- **Who may make an account?** Anyone, at 600 an hour from an address, and none is ever removed, not
+  even an admin's. A stranger can take a name that looks like a colleague's, so an admin should get
+  the id from the person whom they appoint.
+- **How many reports may an account file?** The limits of 10 and 200 in rule 14 stand.
