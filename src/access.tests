@@ -28,6 +28,7 @@ fn set_up_district(name: Str) -> Customer {
   gram = "/rounds/{sana.post("/rounds", wheat_round(name).replace("wheat", "gram")).text_at("id")}"
   _ = sana.post("{gram}/groups", named)
   _ = sana.post("{gram}/groups", group_of("typo", [listing("t", 5)], []))
+  _ = sana.patch("{gram}/groups/typo", `{"threshold_percent":60}`)
   _ = sana.delete("{gram}/groups/typo")
   _ = sana.post("{gram}/close", "")
   _ = district.supervisor.get("{gram}/editions")

@@ -22,6 +22,7 @@ type Action =
   | miss(u8)
   | add_reserve(Zone, Area, Days)
   | set_threshold(Zone, Threshold)
+  | resend_threshold(Zone)
   | set_window(Days)
   | close
   | wait(Days)
@@ -104,12 +105,8 @@ fn Trial.take_action(edit self, action: Action) {
       @model.rows.push(row)
       @model.settle(row.code)
     }
-    :set_threshold(zone, threshold) => {
-      body = "\{\"threshold_percent\":{figure(threshold)}}"
-      if @plans(sana.patch("{round}/groups/{zone.name}", body)) {
-        @model.thresholds[zone.name] = threshold
-      }
-    }
+    :set_threshold(zone, threshold) => @set_threshold(zone, threshold)
+    :resend_threshold(zone) => @set_threshold(zone, @model.thresholds[zone.name])
     :set_window(days) => if @plans(sana.patch(round, "\{\"window_days\":{days}}")) {
       @model.window = days
     }
@@ -130,7 +127,17 @@ fn Trial.take_action(edit self, action: Action) {
   @expect_agreement()
 }
 
-// Whether a change to the plan was made, which it is for as long as the round is open.
+fn Trial.set_threshold(edit self, zone: Zone, threshold: Int) {
+  body = "\{\"threshold_percent\":{figure(threshold)}}"
+  reply = @okara.statistician.patch("{@okara.round}/groups/{zone.name}", body)
+  if @model.set_threshold(zone.name, threshold) is some(refusal) {
+    expect reply.status() == 409 and reply.text_at("error") == refusal
+  } else {
+    expect reply.status() == 200
+  }
+}
+
+// Whether a change to the schedule was made, which it is for as long as the round is open.
 fn Trial.plans(self, reply: Reply) -> Bool {
   expect reply.status() == if @model.is_closed() { 409 } else { 200 }
   not @model.is_closed()

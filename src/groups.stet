@@ -92,13 +92,15 @@ fn set_threshold(
   database.write(request, caller, (state, tx) => {
     editions.check_open(access.round(state, tx.user_id, id, :plan), tx.now)
     var group = error.found(state.groups.get((id, code)))
+    if new.threshold_percent != group.threshold { check_no_result(state, id) }
     group.threshold = new.threshold_percent
     state.groups.put((id, code), group)
     http.json_of(200, view(code, group))
   })
 }
 
-// This is for a group that was entered wrongly, so it's refused once fieldwork has begun there.
+// This is for a group that was entered wrongly, so it's refused once fieldwork has begun there,
+// or any of the round's yields is known.
 fn remove_group(caller: SignedIn<Text>, request: Request, id: Str, code: Code) -> Response {
   database.write(request, caller, (state, tx) => {
     editions.check_open(access.round(state, tx.user_id, id, :plan), tx.now)
@@ -107,9 +109,21 @@ fn remove_group(caller: SignedIn<Text>, request: Request, id: Str, code: Code) -
       fail error.conflict("A village in the group has been reported on.", code: "group_has_reports")
     }
 
+    check_no_result(state, id)
     state.groups.remove((id, code))
     http.empty(204)
   })
+}
+
+fn check_no_result(state: State, round_id: Str) {
+  claim succeeds == not state.has_result(round_id)
+
+  if state.has_result(round_id) {
+    fail error.conflict(
+      "The round has a result, so its groups can't be removed, nor its thresholds changed.",
+      code: "results_filed",
+    )
+  }
 }
 
 fn add_reserve(

@@ -41,6 +41,7 @@ pub data Model {
   window: Int,
   last_day: Int,
   today: Int = 1,
+  has_result: Bool = false,
   editions: List<Edition> = [],  // The newest comes first.
 }
 
@@ -92,7 +93,16 @@ pub fn Model.hear(edit self, at: Int, news: News) -> Text? {
 
   if next.sown_day is some(day) and day > next.harvest_day { return "harvest_before_sowing" }
   row = next
+  if news is :cut(_, _) { @has_result = true }
   @settle(@rows[at].code)
+  none
+}
+
+// Sets a group's threshold, or returns the code of its refusal.
+pub fn Model.set_threshold(edit self, group: Text, threshold: Int) -> Text? {
+  if @is_closed() { return "round_closed" }
+  if @has_result and threshold != @thresholds[group] { return "results_filed" }
+  @thresholds[group] = threshold
   none
 }
 

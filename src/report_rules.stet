@@ -6,11 +6,15 @@ part of state
 const usual_reports_per_village = 10
 const max_extra_reports_per_day = 200
 
-pub data ReportIndexes { extra: store.Index<(Text, time.Date)> }  // by author and day
+pub data ReportIndexes {
+  extra: store.Index<(Text, time.Date)>,  // by author and day
+  results: store.Index<Text>,             // by round id
+}
 
 pub ReportIndexes is store.Indexes<(Text, Code, Int), FiledReport> {
   fn add_keys(edit self, key: (Text, Code, Int), filed: FiledReport) {
-    (_, _, number) = key
+    (round_id, _, number) = key
+    if filed.report is :result(_) { @results.add(round_id) }
     if number > usual_reports_per_village {
       @extra.add((filed.filed_by, calendar.day_of(filed.filed_at)))
     }
@@ -32,6 +36,15 @@ pub fn State.has_room_for_report(
 ) -> Bool {
   @reports.count_under((round_id, village)) < usual_reports_per_village
     or extra_reports(@reports, author, now) < max_extra_reports_per_day
+}
+
+// Whether a result has been filed for any of the round's villages, even one that doesn't count.
+pub fn State.has_result(self, round_id: Str) -> Bool {
+  claim result == any key: (Text, Code, Int) {
+    key.0 == round_id and @reports.row(key)?.report is some(:result(_))
+  }
+
+  @reports.count_by(it => it.results, round_id) > 0
 }
 
 // Whether each of the group's villages is as it was, or as a report that's new in this change

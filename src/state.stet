@@ -202,6 +202,15 @@ pub State is saved_state.Stored {
     kept_reported = tx.keeps_rule("a group that has a report is never removed", only_unreported)
     proved require kept_reported
 
+    // Otherwise a district could be made final by fitting its plan to the returns. A removed group
+    // has no threshold, so this refuses that too.
+    keeps_goal = groups.all_changes(before.groups, ((id, _), earlier, later) => {
+      earlier is none or earlier?.threshold == later?.threshold or not after.has_result(id)
+    })
+
+    kept_goal = tx.keeps_rule("a round with a result keeps its groups and thresholds", keeps_goal)
+    proved require kept_goal
+
     by_reports = groups.all_changes(before.groups, ((id, _), earlier, later) => {
       if earlier is some(was) and later is some(group) {
         changes_by_reports(before.reports, reports, id, was, group)

@@ -1,6 +1,7 @@
 // These tests break each rule in `State.rules` on purpose. The routes never do, so nothing else
 // would notice if a rule were weakened or removed.
 
+import ./group { Threshold }
 import ./samples { april, canal_group, listed, measured, send }
 import ./village { Village }
 
@@ -299,4 +300,34 @@ test "an account's extra reports are limited over all its rounds, and its others
   before.file("wheat", "a", filed)
   expect broken_rule(before, "farid", state => state.file("wheat", "a", filed))
     == "an account files only so many extra reports a day"
+}
+
+fn remove_hill(edit state: State) { state.groups.remove(("wheat", "hill")) }
+
+fn set_hill_threshold(edit state: State, threshold: Threshold) {
+  state.groups.put(("wheat", "hill"), Group(threshold, [listed("h", 5)]))
+}
+
+test "a result fixes every threshold of its round, and keeps even a silent group in it" {
+  var before = planned()
+  add_return(edit before)
+  expect broken_rule(before, "sana", add_group) is none
+  expect broken_rule(before, "sana", widen_window) is none
+
+  add_group(edit before)
+  locked = "a round with a result keeps its groups and thresholds"
+  expect broken_rule(before, "sana", remove_hill) == locked
+  expect broken_rule(before, "sana", state => set_hill_threshold(edit state, each(60, 90)))
+    == locked
+  expect broken_rule(before, "sana", state => set_hill_threshold(edit state, 80)) is none
+}
+
+test "other news, and another round's result, leave the plan free" {
+  var before = planned()
+  add_group(edit before)
+  miss_harvest(edit before)
+  filed = FiledReport { report: measured(900), filed_by: "farid", filed_at: harvest_time }
+  before.file("wheat-2", "a", filed)
+  expect broken_rule(before, "sana", remove_hill) is none
+  expect broken_rule(before, "sana", state => set_hill_threshold(edit state, 60)) is none
 }
