@@ -110,6 +110,10 @@ fn close_early(caller: SignedIn<Text>, request: Request, id: Str) -> Response {
   database.write(request, caller, (state, tx) => {
     round = access.round(state, tx.user_id, id, :plan)
     editions.check_open(round, tx.now)
+    if state.groups.count_under(id) == 0 {
+      fail error.conflict("The round has no groups yet.", code: "no_groups")
+    }
+
     editions.close(edit state, id, tx.now)
     http.json_of(200, view(id, Round { ..round, is_closed: true }))
   })

@@ -1,5 +1,6 @@
-import server/scenarios
-import ./bureau { set_up, sign_up, wheat_round, with_server }
+import tasks
+import server/scenarios { day, wait }
+import ./bureau { District, group_of, listing, set_up, sign_up, wheat_round, with_server }
 
 with scenarios
 
@@ -33,5 +34,68 @@ test "only a statistician changes the schedule, and not to a day that's past" {
 
     round = okara.field.get(okara.round)
     expect round.int_at("window_days") == 5 and round.text_at("closes_on") == "2027-03-10"
+  })
+}
+
+// A round of gram with no groups, in a district whose round of wheat has some.
+fn empty_round() -> District {
+  okara = set_up("okara")
+  gram = okara.statistician.post("/rounds", wheat_round("okara").replace("wheat", "gram"))
+  District { ..okara, round: "/rounds/{gram.text_at("id")}" }
+}
+
+fn expect_no_early_close(okara: District) {
+  sana = okara.statistician
+  refused = sana.post("{okara.round}/close", "")
+  expect refused.status() == 409 and refused.text_at("error") == "no_groups"
+  expect sana.get(okara.round).json_at("is_closed") == "false"
+  expect sana.get("{okara.round}/editions").int_at("items.size") == 0
+}
+
+test "a round can't be closed early until it has a group" {
+  with_server(() => {
+    okara = empty_round()
+    (sana, round, hill) = (okara.statistician, okara.round, group_of("hill", [listing("h", 5)], []))
+    expect_no_early_close(okara)
+
+    expect sana.post("{round}/groups", hill).status() == 201
+    expect sana.delete("{round}/groups/hill").status() == 204
+    expect_no_early_close(okara)
+
+    expect sana.post("{round}/groups", hill).status() == 201
+    expect sana.post("{round}/close", "").status() == 200
+    expect sana.get("{round}/editions/1").text_at("estimate.grade") == "provisional"
+  })
+}
+
+test "an empty round still closes after its last day, and another season code starts again" {
+  with_server(() => {
+    okara = empty_round()
+    (sana, round) = (okara.statistician, okara.round)
+    wait(day * 10)
+    expect sana.get(round).json_at("is_closed") == "true"
+    expect sana.get("{round}/editions/1").text_at("estimate.grade") == "provisional"
+    expect sana.post("{round}/close", "").text_at("error") == "round_closed"
+
+    again = wheat_round("okara").replace("wheat", "gram").replace("2027-03-10", "2027-04-10")
+    expect sana.post("/rounds", again).text_at("error") == "round_exists"
+    expect sana.post("/rounds", again.replace("rabi-2027", "rabi-2027-b")).status() == 201
+  })
+}
+
+test "a close that races the removal of the last group never leaves a closed, empty round" {
+  with_server(() => {
+    okara = empty_round()
+    (sana, round) = (okara.statistician, okara.round)
+    expect sana.post("{round}/groups", group_of("hill", [listing("h", 5)], [])).status() == 201
+    replies = simulate(only: [], () => tasks.map([true, false], closes => {
+      if closes { sana.post("{round}/close", "") } else { sana.delete("{round}/groups/hill") }
+    }))
+
+    if replies[0].status() == 200 {
+      expect replies[1].text_at("error") == "round_closed"
+    } else {
+      expect replies[0].text_at("error") == "no_groups" and replies[1].status() == 204
+    }
   })
 }

@@ -148,6 +148,16 @@ pub State is saved_state.Stored {
     kept_stays_closed = tx.keeps_rule("a closed round stays as it closed", stays_closed)
     proved require kept_stays_closed
 
+    // A district has one round for a crop and a season, so closing it by a slip would use that up.
+    closes_with_groups = rounds.all_changes(before.rounds, (id, earlier, later) => {
+      later?.is_closed != true
+        or groups.count_under(id) > 0
+        or closes_on_schedule(earlier, later, tx.now)
+    })
+
+    kept_closing = tx.keeps_rule("a round with no groups isn't closed early", closes_with_groups)
+    proved require kept_closing
+
     // These go by the time too, since the job that closes a round may run late.
     keeps_schedule = rounds.all_changes(before.rounds, (id, earlier, later) => {
       earlier is none or before.is_open(id, tx.now) or closes_on_schedule(earlier, later, tx.now)

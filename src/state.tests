@@ -181,6 +181,23 @@ fn add_group(edit state: State) {
 
 fn remove_group(edit state: State) { state.groups.remove(("wheat", "canal")) }
 
+fn close_round(edit state: State) {
+  mark_closed(edit state)
+  issue(edit state, 1)
+}
+
+test "a round with no groups closes only when its last day has ended" {
+  var empty = planned()
+  remove_group(edit empty)
+  too_soon = "a round with no groups isn't closed early"
+  expect broken_rule(empty, "sana", close_round, now: deadline - 1ms) == too_soon
+  expect broken_rule(empty, "", close_round, now: deadline) is none
+  expect broken_rule(planned(), "sana", state => {
+    remove_group(edit state)
+    close_round(edit state)
+  }) == too_soon
+}
+
 const only_while_open = "a round's window, groups and thresholds change only while it's open"
 
 test "a closed round's groups and thresholds are fixed, even if an edition shows the change" {
