@@ -148,6 +148,21 @@ pub State is saved_state.Stored {
     kept_stays_closed = tx.keeps_rule("a closed round stays as it closed", stays_closed)
     proved require kept_stays_closed
 
+    // Who may see a round's reports goes by its district, so moving it would hand them to others.
+    keeps_survey = rounds.all_changes(before.rounds, (_, earlier, later) => {
+      was = earlier else return true
+      later is some(round)
+        and round.district == was.district
+        and round.crop == was.crop
+        and round.season == was.season
+    })
+
+    kept_survey = tx.keeps_rule(
+      "a round keeps its district, crop and season, and is never removed",
+      keeps_survey,
+    )
+    proved require kept_survey
+
     // A district has one round for a crop and a season, so closing it by a slip would use that up.
     closes_with_groups = rounds.all_changes(before.rounds, (id, earlier, later) => {
       later?.is_closed != true

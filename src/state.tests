@@ -3,7 +3,7 @@
 
 import ./group { Threshold }
 import ./samples { april, canal_group, listed, measured, send }
-import ./village { Village }
+import ./village { Sowing, Village }
 
 const harvest_time = april(10).start_of_day()
 const deadline = calendar.end_of(april(20))
@@ -347,4 +347,34 @@ test "other news, and another round's result, leave the plan free" {
   before.file("wheat-2", "a", filed)
   expect broken_rule(before, "sana", remove_hill) is none
   expect broken_rule(before, "sana", state => set_hill_threshold(edit state, 60)) is none
+}
+
+// The round is open, and village b has reported its sowing.
+fn sown() -> State {
+  var state = planned()
+  sowing = Report.sowing(Sowing { sown_on: april(1), acres: 300 })
+  apply(edit state, "b", sowing)
+  state.file("wheat", "b", FiledReport {
+    report: sowing,
+    filed_by: "farid",
+    filed_at: harvest_time,
+  })
+
+  state
+}
+
+test "an open round keeps its district, crop and season, and is never removed" {
+  before = if each(true, false) { sown() } else { planned() }
+  same_survey = "a round keeps its district, crop and season, and is never removed"
+  expect broken_rule(before, "sana", widen_window) is none
+  expect broken_rule(before, "sana", state => state.rounds.remove("wheat")) == same_survey
+  expect broken_rule(before, "sana", state => {
+    _ = state.rounds.update("wheat", round => {
+      match each(0..3) {
+        0 => round.district = "kasur"
+        1 => round.crop = "gram"
+        else => round.season = "kharif"
+      }
+    })
+  }) == same_survey
 }
