@@ -8,7 +8,15 @@ groups**, each with a **threshold**: the share of its planted area that needs a 
 late once the round's **window** has passed since that village's own harvest. When a harvest is
 missed, one of the group's **reserves** takes the village's place. The round closes with a first
 **edition**, which is final or provisional, and returns that come later add revisions. NOTES.md has
-the finer rules, and the questions that the brief left open.
+the finer rules, and the owner's answers to the questions that the brief left open.
+
+**Statisticians, check the plan before harvest.** Once a result has been filed for any village in a
+round, even one that doesn't count, none of its groups can be removed and none of its thresholds
+changed. You can still add groups and reserves, and change the window and the closing day, but a
+group that you add then is locked at once.
+
+A round keeps its district, crop and season, and is never reopened or annulled. The way to start
+again is a new round under another season code, such as `rabi-2027-b`.
 
 ## Running it
 
@@ -60,9 +68,9 @@ Field staff and supervisors work in their own districts, and statisticians in al
 | `PUT`, `DELETE /staff/:id` | admin | Sets a `role` (`field`, `supervisor` or `statistician`) and `districts`, or ends them |
 | `POST /rounds` | statistician | Opens a round |
 | `PATCH /rounds/:id` | statistician | Changes `window_days` or `closes_on` |
-| `POST /rounds/:id/close` | statistician | Closes it early. Otherwise it closes when `closes_on` ends |
+| `POST /rounds/:id/close` | statistician | Closes it early, if it has a group. Otherwise it closes when `closes_on` ends |
 | `POST /rounds/:id/groups` | statistician | Adds a group, with its sampled villages and reserves |
-| `PATCH`, `DELETE /rounds/:id/groups/:code` | statistician | Changes `threshold_percent`, or removes a group that has no reports |
+| `PATCH`, `DELETE /rounds/:id/groups/:code` | statistician | Changes `threshold_percent`, or removes a group that has no reports, until the round has a result |
 | `POST /rounds/:id/groups/:code/reserves` | statistician | Adds a reserve |
 | `POST /rounds/:id/villages/:code/reports` | field, supervisor | Files a report |
 | `GET /rounds` †, `/rounds/:id` | all three | Shows rounds |
@@ -111,6 +119,10 @@ Proved of the saved data, for every route and job, including any that's added la
 - An edition or a filed report is never changed or removed. Only a closed round has editions.
 - Once a round has closed or its last day has ended, its schedule, its set of groups and their
   thresholds are fixed.
+- Once a result has been filed in a round, whether or not it counts, none of its groups is removed
+  and none of its thresholds changes.
+- A round keeps its district, crop and season, and is never removed.
+- A round with no groups isn't closed before its last day has ended.
 - Only an admin appoints staff, only a statistician sets a window or a threshold, and only a
   district's own staff file its reports.
 
@@ -135,6 +147,7 @@ what they return, is only tested:
   tested.
 - A village is marked `late` exactly when it owes a return and its window has run out. Lateness and
   closing agree on when a day ends.
+- The check that gives `results_filed` refuses just when that round has a filed result.
 - A round is handed to just those whose role and district allow the action. Asking for another
   district's round gets the same refusal as if it didn't exist.
 
@@ -150,6 +163,8 @@ Only tested:
 - That each route asks for the right permission, and that no reply tells someone outside a district
   of its rounds or reports.
 - That the daily limit refuses only the reports that are over it, which may include a result.
+- Which refusal a change of plan or an early close gets, and that a locked round still takes new
+  groups and reserves, a new schedule, and the value that a threshold already has.
 - That the rules which run at each change refuse a bad one, and let a fair one through.
 - Reports that arrive together or race the close, crashes and disk faults, and the largest round
   that's allowed.
