@@ -1,7 +1,13 @@
 # Notes
 
 ## Open questions
-None. The owner's answers are under Settled, at the end.
+- **Should a sowing from before the upgrade block a void that has nothing to do with it?** An old
+  village's listing is its figures at the upgrade, so a sowing that was fair when it was filed, and
+  was later corrected, can be after that harvest date. Read strictly, it would give `report_needed`
+  for the village's other reports, and two such sowings would block every void for good. So it's let
+  stand, unless the void would leave the village sown after its harvest date.
+
+The owner's answers to earlier questions are under Settled, at the end.
 
 ## Rules that must always hold
 1. A reserve replaces one village from its own sampling group, and the two never both count.
@@ -10,13 +16,16 @@ None. The owner's answers are under Settled, at the end.
 4. A return that counts, and comes after the round has closed, creates a revision.
 5. The chase list has every return that's still owed, with those that close most of the gap first.
 6. A return is marked late only once its reporting window has run out.
-7. Only statisticians set windows and thresholds, and only a district's own staff report for it.
-8. A village that has been replaced never gets its place back, and a village is in a round only once.
-9. A village changes only by a filed report, and a filed report never changes.
+7. Only statisticians set windows and thresholds, only a district's own staff report for it, and only
+   its supervisors void its reports.
+8. A replaced village gets its place back only when its miss is voided, and never once a reserve that
+   stands for it has had a result. A village is in a round only once.
+9. A village's own figures are always what its listing and its unvoided reports give. No report or
+   void is ever changed or removed.
 10. An edition has the true figures of all its round's groups.
 11. Once a round has closed, its window, groups and thresholds are fixed.
 12. Field staff and supervisors learn nothing of other districts' rounds.
-13. A return that counts is never withdrawn, by a report about its own village or any other.
+13. A return that counts stops counting only when a supervisor of its district voids that result.
 14. Beyond each village's first 10 reports, an account files at most 200 in a day. Any more get 429.
 15. Once a round has a result, none of its groups is removed and none of its thresholds changes.
 16. A round stays with the district, crop and season that it was opened for, and never disappears.
@@ -24,8 +33,8 @@ None. The owner's answers are under Settled, at the end.
 ## Other rules
 - Days are Pakistan's (UTC+5). A return is in time through the last day of its window, which is 0 to
   365 days after its harvest. Until field staff report a harvest date, the statistician's is used.
-- A later report of a kind corrects the earlier one. A corrected result keeps the day that it first
-  came. A result can't be withdrawn, and a crop that failed is a result of 0.
+- A later report of a kind corrects the earlier one. A return came on the day of its village's
+  earliest unvoided result. Only a void withdraws a result, and a crop that failed is a result of 0.
 - A sowing or a result can't be dated in the future, nor a harvest before its sowing. A harvest can
   be reported missed before its date, since a farmer may cut early.
 - To report a sowing that's after a village's harvest date, move that date first. A village that's
@@ -45,15 +54,26 @@ None. The owner's answers are under Settled, at the end.
 - `needs_reserve` is also ordered by the gap that each entry would close. There a tie goes to the
   group's code, and then to the order in which the sample was listed.
 - Changing an open round's window marks all its returns afresh, including those already received.
+- Any report can be voided, in an open or a closed round. Its village becomes what its listing and
+  its remaining reports give, each taken on the day that it was filed. Vacancies are then filled by
+  today's date, and a reserve that the void has freed may fill one.
+- A replaced sampled village gets its place back when its last `missed` report is voided. Each
+  reserve that stood for it goes back on standby, with its own reports. A replaced reserve whose own
+  miss is voided stays replaced.
+- A void is refused by the first of these: `already_voided`; `report_needed`, if a remaining report
+  would have been refused without it; and `reserve_returned`, if it would give back a place whose
+  reserves have ever had a result, or leave a village not sown while a reserve's result counts there.
+- A voided report still counts as filed for `results_filed`, `group_has_reports` and the daily limit.
+  A void isn't a report, and that limit never refuses one.
 - A round has a result once one is filed for any of its villages, whether or not it counts. Other
   kinds of report, a refused result and another round's results lock nothing. Removing a group or
   changing a threshold then gets 409 `results_filed`, even for a group that's added later, but only
   if no other refusal applies. Sending the value that a threshold already has succeeds.
 - Closing a round early gets 409 `no_groups` if it's open and has no groups. An empty round still
   closes when its last day ends. No round is ever reopened or annulled.
-- A closed round still takes reports and new reserves. Any of those that changes the figures creates
-  a revision, and no other does. A corrected area can make a revision provisional after a final
-  edition.
+- A closed round still takes reports, voids and new reserves. Any of those that changes the figures
+  creates one revision, and no other does. A corrected area or a void can make a revision provisional
+  after a final edition.
 - Acres, yields and thresholds have two decimal places. A coverage percentage is shown rounded down,
   and a mean yield is rounded half up.
 - Codes are 1 to 40 lower-case letters, digits or hyphens. A village's name may be in any script.
@@ -72,7 +92,8 @@ SPEC.md leaves these open, and the owner has settled them.
   report, or until there is one, the acres that the statistician listed. So silence never shrinks it.
 - **When is a harvest missed?** When field staff or a supervisor say so. A return that's only late
   calls up no reserve, since the measurement may be on its way.
-- **What if a replaced village sends a result after all?** It's kept, and never counts. Otherwise
+- **What if a replaced village sends a result after all?** It's kept, and doesn't count unless a
+  void gives the village its place back. That's refused once a reserve there has had a result, or
   someone could choose between two results after seeing both.
 - **Does a group where nothing was sown meet its threshold?** Yes, as it has nothing to measure. But
   a district is never final unless some of its area has a return.
@@ -89,3 +110,7 @@ SPEC.md leaves these open, and the owner has settled them.
   even an admin's. A stranger can take a name that looks like a colleague's, so an admin should get
   the id from the person whom they appoint.
 - **How many reports may an account file?** The limits of 10 and 200 in rule 14 stand.
+- **May a village whose result is voided then be reported missed?** Yes, like any other.
+- **Does a `not_sown` report need approval?** No, even where it makes a district final, since a
+  supervisor can void it.
+- **What of a group that's entered by mistake after the first result?** It stays.
