@@ -28,9 +28,7 @@ pub fn add_routes(edit router: http.Router<Text>) {
 
 data Listing is Json { code: Code, name: Name, acres: VillageAcres, harvest_on: Date }
 
-fn Listing.village(self) -> Village {
-  Village { code: @code, name: @name, acres: @acres, harvest_on: @harvest_on }
-}
+fn Listing.village(self) -> Village { Village(@code, @name, @acres, @harvest_on) }
 
 data GroupView is Json {
   code: Code,

@@ -9,7 +9,7 @@ pub fn april(day: Int) -> Date { time.Date.of(2027, 4, day) else panic("April ha
 
 // A village whose harvest is on 10 April.
 pub fn listed(code: Code, acres: VillageAcres) -> Village {
-  Village { code, name: "Chak {code}", acres, harvest_on: april(10) }
+  Village(code, "Chak {code}", acres, april(10))
 }
 
 pub fn measured(kg_per_acre: MeasuredYield) -> Report {

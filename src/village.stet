@@ -1,6 +1,7 @@
 // One village's crop in one round: what field staff report about it, and when its return is late.
 import json { Json }
 import time
+import server/store
 import ./calendar { Date, Window }
 import ./code { Code }
 
@@ -29,14 +30,46 @@ pub Report is Json { tag = :member("type") }
 pub data Return { kg_per_acre: MeasuredYield, received_on: time.Date }
 pub type Outcome = awaited | not_sown | missed | returned(Return)
 
-// `acres` and `harvest_on` start as the statistician's figures, and reports replace them.
+pub data ListedFigures { acres: VillageAcres, harvest_on: Date }
+
+// `acres` and `harvest_on` start as the statistician's figures, and reports replace them. `listed`
+// keeps those figures, for when the reports are voided.
 pub data Village {
+  code: Code,
+  name: Name,
+  listed: ListedFigures,
+  acres: VillageAcres,
+  harvest_on: Date,
+  sown_on: Date? = none,
+  outcome: Outcome = :awaited,
+}
+
+pub Village is store.Row {
+  version = 2
+
+  // Version 1 kept no listing, so the figures that it has now serve as one.
+  fn upgrade(take old: VillageV1) -> Village {
+    Village {
+      ..Village(old.code, old.name, old.acres, old.harvest_on),
+      sown_on: old.sown_on,
+      outcome: old.outcome,
+    }
+  }
+}
+
+data VillageV1 {
   code: Code,
   name: Name,
   acres: VillageAcres,
   harvest_on: Date,
   sown_on: Date? = none,
   outcome: Outcome = :awaited,
+}
+
+pub VillageV1 is store.Row
+
+pub fn Village.new(code: Code, name: Name, acres: VillageAcres, harvest_on: Date) -> Village {
+  Village { code, name, listed: ListedFigures { acres, harvest_on }, acres, harvest_on }
 }
 
 pub table Refusal       | reason: Literal {
@@ -51,7 +84,13 @@ pub fn Village.planted_acres(self) -> Acres {
   if @outcome is :not_sown { 0 } else { @acres }
 }
 
-pub fn Village.is_as_listed(self) -> Bool { @outcome is :awaited and @sown_on is none }
+pub fn Village.is_as_listed(self) -> Bool {
+  @outcome is :awaited
+    and @sown_on is none
+    and @acres == @listed.acres
+    and @harvest_on == @listed.harvest_on
+}
+
 pub fn Village.has_return(self) -> Bool { @outcome is :returned(_) }
 
 pub fn Village.kg_per_acre(self) -> KgPerAcre? {
@@ -60,7 +99,7 @@ pub fn Village.kg_per_acre(self) -> KgPerAcre? {
 
 // Returns the village as it is after this report. A second report of a kind corrects the first.
 pub fn Village.after(self, report: Report, today: time.Date) -> Village {
-  claim if succeeds { result.code == @code }
+  claim if succeeds { result.code == @code and result.listed == @listed }
 
   // Only a result makes a return, and no report takes one away or changes the day that it came.
   claim if succeeds {

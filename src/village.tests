@@ -1,3 +1,4 @@
+import bytes
 import ./samples { april, listed, measured }
 
 fn sown(day: Int) -> Report { :sowing(Sowing { sown_on: april(day), acres: 80 }) }
@@ -47,4 +48,19 @@ test "dates that can't be true are refused" {
 test "a harvest may be on the day of its sowing, and either may be today" {
   village = listed("a", 100).after(sown(10), april(10))
   expect village.after(each(ripens(10), measured(900)), april(10)) succeeds
+}
+
+test "reports replace a village's figures, and leave its listing alone" {
+  village = listed("a", 100).after(sown(2), april(2)).after(ripens(20), april(2))
+  expect village.acres == 80 and village.harvest_on == april(20)
+  expect village.listed == ListedFigures { acres: 100, harvest_on: april(10) }
+}
+
+test "a village that was saved with no listing takes its figures as one" (saved: VillageV1) {
+  VillageV1 { code, name, acres, harvest_on, sown_on, outcome } = saved
+  figures = ListedFigures { acres, harvest_on }
+  var row = List<u8>()
+  bytes.write_row(saved, edit row)
+  expect bytes.read_row<Village>(row)
+    == Village { code, name, listed: figures, acres, harvest_on, sown_on, outcome }
 }
