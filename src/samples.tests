@@ -3,7 +3,7 @@ import time
 import ./calendar { Date }
 import ./code { Code }
 import ./group { Group, Threshold }
-import ./village { MeasuredYield, Measurement, Report, Village, VillageAcres }
+import ./village { HarvestDate, MeasuredYield, Measurement, Report, Sowing, Village, VillageAcres }
 
 pub fn april(day: Int) -> Date { time.Date.of(2027, 4, day) else panic("April has 30 days") }
 
@@ -11,6 +11,9 @@ pub fn april(day: Int) -> Date { time.Date.of(2027, 4, day) else panic("April ha
 pub fn listed(code: Code, acres: VillageAcres) -> Village {
   Village(code, "Chak {code}", acres, april(10))
 }
+
+pub fn sown(day: Int) -> Report { :sowing(Sowing { sown_on: april(day), acres: 80 }) }
+pub fn ripens(day: Int) -> Report { :harvest_date(HarvestDate { harvest_on: april(day) }) }
 
 pub fn measured(kg_per_acre: MeasuredYield) -> Report {
   :result(Measurement { harvest_on: april(10), kg_per_acre })

@@ -84,6 +84,12 @@ pub fn Village.planted_acres(self) -> Acres {
   if @outcome is :not_sown { 0 } else { @acres }
 }
 
+pub fn Village.as_listed(self) -> Village {
+  claim result.is_as_listed() and result.listed == @listed
+
+  Village(@code, @name, @listed.acres, @listed.harvest_on)
+}
+
 pub fn Village.is_as_listed(self) -> Bool {
   @outcome is :awaited
     and @sown_on is none
@@ -146,6 +152,11 @@ pub fn Village.after(self, report: Report, today: time.Date) -> Village {
   claim if report is :result(measured) and @could_have(measured, today) { succeeds }
 
   if @refusal(report, today) is some(refusal) { fail refusal }
+  @with_report(report, today)
+}
+
+// What a report does to the village, once it has been accepted.
+pub fn Village.with_report(self, report: Report, filed_on: time.Date) -> Village {
   match report {
     :sowing(Sowing { sown_on, acres }) => {
       outcome = if @outcome is :not_sown { Outcome.awaited } else { @outcome }
@@ -154,7 +165,7 @@ pub fn Village.after(self, report: Report, today: time.Date) -> Village {
     :not_sown => Village { ..self, sown_on: none, outcome: :not_sown }
     :harvest_date(HarvestDate { harvest_on }) => Village { ..self, harvest_on }
     :result(Measurement { harvest_on, kg_per_acre }) => {
-      received_on = if @outcome is :returned(first) { first.received_on } else { today }
+      received_on = if @outcome is :returned(first) { first.received_on } else { filed_on }
       Village { ..self, harvest_on, outcome: :returned(Return { kg_per_acre, received_on }) }
     }
     :missed => Village { ..self, outcome: :missed }
@@ -165,7 +176,7 @@ pub spec fn Village.could_have(self, measured: Measurement, today: time.Date) ->
   @outcome is not :not_sown and (@sown_on else measured.harvest_on) <= measured.harvest_on <= today
 }
 
-fn Village.refusal(self, report: Report, today: time.Date) -> Refusal? {
+pub fn Village.refusal(self, report: Report, today: time.Date) -> Refusal? {
   match report {
     :not_sown | :harvest_date(_) | :missed if @has_return() => :already_returned
     :result(_) | :missed if @outcome is :not_sown => :not_sown
@@ -178,7 +189,9 @@ fn Village.refusal(self, report: Report, today: time.Date) -> Refusal? {
   }
 }
 
-fn Village.was_sown_after(self, day: Date) -> Bool { @sown_on is some(sown_on) and sown_on > day }
+pub fn Village.was_sown_after(self, day: Date) -> Bool {
+  @sown_on is some(sown_on) and sown_on > day
+}
 
 // Whatever was listed or reported before, a true sowing and harvest can be recorded, in one order
 // or the other. Once a village has a result, its harvest date is corrected by another result.

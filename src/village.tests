@@ -1,8 +1,5 @@
 import bytes
-import ./samples { april, listed, measured }
-
-fn sown(day: Int) -> Report { :sowing(Sowing { sown_on: april(day), acres: 80 }) }
-fn ripens(day: Int) -> Report { :harvest_date(HarvestDate { harvest_on: april(day) }) }
+import ./samples { april, listed, measured, ripens, sown }
 
 test "a return is due from its harvest to the last day of its window, and late after that" {
   statuses = [9, 10, 17, 18].map(day => listed("a", 100).status(7, april(day)))
