@@ -3,11 +3,12 @@ import error
 import ./code { Code }
 import ./state { Posting, Role, Round, State }
 
-pub type Action = see_villages | report | see_figures | plan
+pub type Action = see_villages | report | void | see_figures | plan
 
 table may(role: Role, action: Action) -> Bool {
   _                            | :see_villages => true
   :field or :supervisor        | :report       => true
+  :supervisor                  | :void         => true
   :supervisor or :statistician | :see_figures  => true
   :statistician                | :plan         => true
   _                            | _             => false
@@ -46,7 +47,7 @@ pub fn round(state: State, user_id: Str, id: Str, action: Action) -> Round {
 
 spec fn is_allowed(posting: Posting, district: Code, action: Action) -> Bool {
   match posting.role {
-    :statistician => action is not :report
+    :statistician => action is not :report | :void
     :supervisor => posting.districts.has(district) and action is not :plan
     :field => posting.districts.has(district) and action is :see_villages | :report
   }

@@ -1,13 +1,15 @@
 // These tests find each route by themselves, including any that's added later.
 import server/access_test { Customer }
 import server/request_search
-import server/scenarios
+import server/scenarios { TestClient }
 import server/two_worlds
 import ./bureau {
   appoint, group_of, harvested, listing, log_in, missed, set_up, sign_up, wheat_round, with_server,
 }
 
 with scenarios
+
+const void_route = "/rounds/:id/villages/:code/reports/:number/void"
 
 // A district, with an open round and a closed one.
 fn set_up_district(name: Str) -> Customer {
@@ -19,6 +21,8 @@ fn set_up_district(name: Str) -> Customer {
   _ = district.report("b", missed)
   _ = district.report("c", harvested(1000))
   _ = district.report("y", `{"type":"not_sown"}`)
+  _ = district.report("x", harvested(900))
+  _ = district.void("x", 1)
 
   forgetful = sign_up("{name}-new").0
   _ = forgetful.post("/password", "password={name}-new+passphrase&new_password=ripe+wheat", :form)
@@ -41,6 +45,8 @@ fn set_up_district(name: Str) -> Customer {
     staff_only: ["/staff/*", "POST PATCH DELETE /rounds/* except /rounds/:id/villages/*"],
     refused: [
       (district.field, "/rounds/:id/* except /rounds/:id /rounds/:id/villages/*"),
+      (district.field, void_route),
+      (district.statistician, void_route),
       (district.statistician, "/staff/*"),
       (admin, "/rounds/*"),
     ],
@@ -58,21 +64,36 @@ test "no sequence of requests breaks a rule" (seed: request_search.Seed) {
   request_search.run(with_server, seed, set_up_district)
 }
 
+fn try_voids(client: TestClient, round: Str) {
+  for village in ["a", "b", "c", "x", "nowhere"] {
+    for number in 0..=2 {
+      _ = client.post("{round}/villages/{village}/reports/{number}/void", `{"reason":"wrong"}`)
+    }
+  }
+}
+
 test "nobody outside a district can tell that it has a round, or what was reported there" {
   set_time_limit(5m)
-  two_worlds.run(with_server, worlds => {
+
+  // The library would try every three words of the scene as a void's round, village and number,
+  // which is more than the test runner can record. So the scene sends the voids itself.
+  two_worlds.run(with_server, except: ["POST {void_route}"], scene: worlds => {
     (okara, kasur) = (set_up("okara"), set_up("kasur"))
     sana = kasur.statistician
     outsiders = [okara.supervisor, okara.field, sign_up("stranger").0]
-    _ = worlds.secretly(owner: sana, outsiders: outsiders, () => {
+    gram = worlds.secretly(owner: sana, outsiders: outsiders, () => {
       _ = kasur.report("a", harvested(1000))
       _ = kasur.report("b", missed)
+      _ = kasur.report("c", harvested(1000))
+      _ = kasur.void("c", 1)
       _ = sana.post("{kasur.round}/close", "")
       sana.post("/rounds", wheat_round("kasur").replace("wheat", "gram"))
     })
 
     for outsider in outsiders {
       _ = outsider.post("/password", "password=a+wrong+guess&new_password=ripe+wheat", :form)
+      try_voids(outsider, kasur.round)
+      try_voids(outsider, "/rounds/{gram.text_at("id")}")
     }
 
     worlds.also_get(["/rounds?limit=1"])

@@ -70,10 +70,13 @@ pub fn listing(code: Str, acres: Int) -> Text {
     .finish()
 }
 
-// A group whose threshold is 80%.
-pub fn group_of(code: Str, sampled: [Text], reserves: [Text]) -> Text {
+pub fn harvested_on(day: Str, code: Str, acres: Int) -> Text {
+  listing(code, acres).replace("2027-03-02", day)
+}
+
+pub fn group_of(code: Str, sampled: [Text], reserves: [Text], threshold: Int = 80) -> Text {
   """
-    \{"code":"{code}","threshold_percent":80,
+    \{"code":"{code}","threshold_percent":{threshold},
       "sampled":[{sampled.join(",")}],"reserves":[{reserves.join(",")}]}
     """
 }
@@ -82,13 +85,20 @@ pub fn District.report(self, village: Str, report: Str) -> Reply {
   @field.post("{@round}/villages/{village}/reports", report)
 }
 
+pub fn District.void(self, village: Str, number: Int) -> Reply {
+  @supervisor.post(
+    "{@round}/villages/{village}/reports/{number}/void",
+    `{"reason":"Wrong village"}`,
+  )
+}
+
+pub fn conflict_in(reply: Reply) -> Text {
+  expect reply.status() == 409
+  reply.text_at("error")
+}
+
 pub const missed = `{"type":"missed"}`
 
-// The result of a harvest on 1 March.
-pub fn harvested(kg_per_acre: Int) -> Text {
-  json.object()
-    .put("type", "result")
-    .put("harvest_on", "2027-03-01")
-    .put("kg_per_acre", kg_per_acre)
-    .finish()
+pub fn harvested(kg_per_acre: Int, on: Str = "2027-03-01") -> Text {
+  json.object().put("type", "result").put("harvest_on", on).put("kg_per_acre", kg_per_acre).finish()
 }

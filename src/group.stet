@@ -115,14 +115,27 @@ pub fn Group.record(edit self, at: Size, report: Report, today: time.Date) {
     succeeds
   }
 
-  // A reserve's result is weighted by this village's area, and would leave the estimate with it.
-  is_replaced_sample = at < @holders.size and @holders[at] != at
-  if report is :not_sown and is_replaced_sample and @is_covered(at) {
-    fail Refusal.reserve_returned
-  }
-
+  if report is :not_sown and @is_covered_by_reserve(at) { fail Refusal.reserve_returned }
   @members[at].village = @members[at].village.after(report, today)
   @call_up_reserves(today)
+}
+
+// Sets the member at `at` to what a void has left of it, and fills any vacancies.
+pub fn Group.restate(edit self, at: Size, village: Village, today: time.Date) {
+  require at < @members.size
+
+  if village.outcome is :not_sown and @is_covered_by_reserve(at) { fail Refusal.reserve_returned }
+  @members[at].village = village
+  @call_up_reserves(today)
+}
+
+pub fn Group.is_replaced_sample(self, at: Size) -> Bool {
+  at < @holders.size and @holders[at] != at
+}
+
+// Such a reserve's result is weighted by this village's area, and would leave the estimate with it.
+fn Group.is_covered_by_reserve(self, at: Size) -> Bool {
+  @is_replaced_sample(at) and @is_covered(at)
 }
 
 pub fn Group.add_reserve(edit self, take village: Village, today: time.Date) {
@@ -223,16 +236,20 @@ pub fn Group.follows(self, before: Group) -> Bool {
 }
 
 // Whether each return that had weight in the estimate of `before` still has some.
-pub fn Group.keeps_returns_of(self, before: Group) -> Bool {
+pub spec fn Group.keeps_returns_of(self, before: Group) -> Bool {
+  every place in 0..before.holders.size { @keeps_return_of(before, place) }
+}
+
+pub fn Group.keeps_return_of(self, before: Group, place: Size) -> Bool {
+  require place < before.holders.size
   claim never panics
 
-  every place, holder in before.holders {
-    not before.members[holder].village.has_return()
-      or before.members[place].village.outcome is :not_sown
-      or (@holders.get(place) == holder
-        and @members[holder].village.has_return()
-        and @members[place].village.outcome is not :not_sown)
-  }
+  holder = before.holders[place]
+  not before.members[holder].village.has_return()
+    or before.members[place].village.outcome is :not_sown
+    or (@holders.get(place) == holder
+      and @members[holder].village.has_return()
+      and @members[place].village.outcome is not :not_sown)
 }
 
 // Whether no village has had news, each sampled one holds its own place, and each reserve is on

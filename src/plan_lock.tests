@@ -1,17 +1,15 @@
 // A round's first result locks its groups and thresholds.
 import tasks
 import server/scenarios { Reply, TestClient, kill, start }
-import ./bureau { District, appoint, group_of, listing, missed, with_server }
+import ./bureau {
+  District, appoint, conflict_in, group_of, harvested_on, listing, missed, with_server,
+}
 
 with scenarios
 
 const ten_days_ago = "2027-02-19"
 const today = "2027-03-01"
 const tomorrow = "2027-03-02"
-
-fn harvested_on(day: Str, code: Str, acres: Int) -> Text {
-  listing(code, acres).replace("2027-03-02", day)
-}
 
 // Opens a round with a window of 7 days, which closes in 30. It has two groups of 1,000 acres.
 fn open_round(sana: TestClient, season: Str) -> Text {
@@ -50,11 +48,6 @@ fn set_threshold(okara: District, group: Str, percent: Str) -> Reply {
 
 fn remove(okara: District, group: Str) -> Reply {
   okara.statistician.delete("{okara.round}/groups/{group}")
-}
-
-fn conflict_in(reply: Reply) -> Text {
-  expect reply.status() == 409
-  reply.text_at("error")
 }
 
 test "a silent group can't be removed to make a district final" {

@@ -47,11 +47,11 @@ pub fn State.has_result(self, round_id: Str) -> Bool {
   @reports.count_by(it => it.results, round_id) > 0
 }
 
-// Whether each of the group's villages is as it was, or as a report that's new in this change
-// leaves it. One that has just been added has had no news.
+// Whether each of the group's villages is as it was, or as a report or a void that's new in this
+// change leaves it. One that has just been added has had no news.
 fn changes_by_reports(
-  before: Reports,
-  after: Reports,
+  before: State,
+  after: State,
   round_id: Str,
   earlier: Group,
   later: Group,
@@ -59,8 +59,9 @@ fn changes_by_reports(
   every at, member in later.members {
     if earlier.members.get(at) is some(was) {
       member.village == was.village
-        or (new_report(before, after, round_id, was.village.code) is some(filed)
+        or (new_report(before.reports, after.reports, round_id, was.village.code) is some(filed)
           and filed.leads(was.village, to: member.village))
+        or changes_by_void(before, after, round_id, was.village, to: member.village)
     } else {
       member.village.is_as_listed()
     }
@@ -86,8 +87,8 @@ spec fn has_just_filed(
 }
 
 pub proof fn one_report_explains(
-  before: Reports,
-  after: Reports,
+  before: State,
+  after: State,
   round_id: Str,
   earlier: Group,
   later: Group,
@@ -99,17 +100,23 @@ pub proof fn one_report_explains(
     other == at or later.members[other].village == member.village
   }
 
-  require has_just_filed(before, after, round_id, earlier.members[at].village.code, filed)
+  require has_just_filed(
+    before.reports,
+    after.reports,
+    round_id,
+    earlier.members[at].village.code,
+    filed,
+  )
   require filed.leads(earlier.members[at].village, to: later.members[at].village)
   claim changes_by_reports(before, after, round_id, earlier, later)
 }
 
-// Whether the saved village is now as this report leaves it.
-fn is_applied(before: State, after: State, round_id: Str, code: Code, filed: FiledReport) -> Bool {
-  before.groups.find(it => it.village, (round_id, code)) is some((key, earlier))
-    and earlier.find(code) is some(at)
-    and after.groups.get(key)?.members.get(at) is some(later)
-    and filed.leads(earlier.members[at].village, to: later.village)
+// The saved village, as it was before this change and as it is after it.
+fn village_change(before: State, after: State, round_id: Str, code: Code) -> (Village, Village)? {
+  (key, earlier) = try before.groups.find(it => it.village, (round_id, code))
+  at = try earlier.find(code)
+  later = try after.groups.get(key)?.members.get(at)
+  (earlier.members[at].village, later.village)
 }
 
 fn FiledReport.leads(self, from: Village, to: Village) -> Bool {

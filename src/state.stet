@@ -1,5 +1,5 @@
 // The stored data, and the rules that every change to it follows.
-part edition_rules, report_rules
+part edition_rules, report_rules, void_rules
 
 import time
 import server/saved_state { Tx }
@@ -9,6 +9,7 @@ import ./code { Code }
 import ./coverage { Coverage }
 import ./estimate { Estimate }
 import ./group { Group }
+import ./history
 import ./village { Report, Village }
 
 // The account role of those who appoint staff.
@@ -49,6 +50,11 @@ pub GroupIndexes is store.Indexes<(Text, Code), Group> {
 
 pub data FiledReport { report: Report, filed_by: Text, filed_at: Moment }
 
+pub type Reason = Text
+  where not it.is_blank() and it.char_count() <= 200, "must have 1 to 200 characters"
+
+pub data Void { reason: Reason, voided_by: Text, voided_at: Moment }
+
 // `revised_for` is the village whose news led to a revision. A first edition has none.
 pub data Edition { issued_at: Moment, revised_for: Code? = none, estimate: Estimate }
 
@@ -61,6 +67,9 @@ pub type State {
 
   // by round id, village and number
   pub reports: Reports = store.Table(),
+
+  // by the key of the report
+  pub voids: store.Table<(Text, Code, Int), Void> = store.Table(),
 
   // by round id and number
   pub editions: store.Table<(Text, Int), Edition> = store.Table(),
@@ -108,7 +117,7 @@ pub State is saved_state.Stored {
 
   fn rules(before: State, after: State, edit tx: Tx) {
     // A new table won't compile until it's listed here.
-    State { postings, rounds, groups, reports, editions } = after
+    State { postings, rounds, groups, reports, voids, editions } = after
 
     by_admin = postings.all_changes(before.postings, (_, _, _) => tx.role >= admin_role)
     kept_by_admin = tx.keeps_rule("only an admin appoints staff", by_admin)
@@ -139,6 +148,21 @@ pub State is saved_state.Stored {
     reports_are_fixed = reports.all_old_rows(before.reports, _ => false)
     kept_reports_are_fixed = tx.keeps_rule("a filed report never changes", reports_are_fixed)
     proved require kept_reports_are_fixed
+
+    by_own_supervisor = voids.all_changes(before.voids, ((round_id, _, _), _, _) => {
+      before.postings.get(tx.user_id) is some(posting)
+        and before.rounds.get(round_id) is some(round)
+        and posting.role is :supervisor
+        and posting.districts.has(round.district)
+    })
+
+    kept_by_supervisor =
+      tx.keeps_rule("only a district's supervisors void its reports", by_own_supervisor)
+    proved require kept_by_supervisor
+
+    voids_are_fixed = voids.all_old_rows(before.voids, _ => false)
+    kept_voids_are_fixed = tx.keeps_rule("a void never changes", voids_are_fixed)
+    proved require kept_voids_are_fixed
 
     editions_are_fixed = editions.all_old_rows(before.editions, _ => false)
     kept_editions_are_fixed = tx.keeps_rule("an edition never changes", editions_are_fixed)
@@ -210,11 +234,15 @@ pub State is saved_state.Stored {
     kept_places = tx.keeps_rule("a place passes only to a reserve, and never back", places_are_kept)
     proved require kept_places
 
-    returns_are_kept = groups.all_changes(before.groups, (_, earlier, later) => {
-      if earlier is some(was) and later is some(group) { group.keeps_returns_of(was) } else { true }
+    returns_are_kept = groups.all_changes(before.groups, ((id, _), earlier, later) => {
+      if earlier is some(was) and later is some(group) {
+        keeps_unvoided_returns(before, after, id, was, group)
+      } else {
+        true
+      }
     })
 
-    kept_returns = tx.keeps_rule("a return that counts is never withdrawn", returns_are_kept)
+    kept_returns = tx.keeps_rule("a return counts until its result is voided", returns_are_kept)
     proved require kept_returns
 
     // Otherwise a group could be removed and entered again, with its replaced villages back.
@@ -238,24 +266,37 @@ pub State is saved_state.Stored {
 
     by_reports = groups.all_changes(before.groups, ((id, _), earlier, later) => {
       if earlier is some(was) and later is some(group) {
-        changes_by_reports(before.reports, reports, id, was, group)
+        changes_by_reports(before, after, id, was, group)
       } else {
         true
       }
     })
 
-    kept_by_reports = tx.keeps_rule("a village changes only by a filed report", by_reports)
+    kept_by_reports = tx.keeps_rule("a village changes only by a report or a void", by_reports)
     proved require kept_by_reports
 
     are_applied = reports.all_changes(before.reports, ((id, code, _), _, later) => {
       later is some(filed)
         and filed.filed_by == tx.user_id
         and filed.filed_at == tx.now
-        and is_applied(before, after, id, code, filed)
+        and village_change(before, after, id, code) is some((was, village))
+        and filed.leads(was, to: village)
     })
 
     kept_applied = tx.keeps_rule("a report takes effect as it's filed", are_applied)
     proved require kept_applied
+
+    voids_apply = voids.all_changes(before.voids, ((id, code, number), _, later) => {
+      later is some(void)
+        and void.voided_by == tx.user_id
+        and void.voided_at == tx.now
+        and before.reports.has((id, code, number))
+        and village_change(before, after, id, code) is some((was, village))
+        and changes_by_void(before, after, id, was, to: village)
+    })
+
+    kept_voids_apply = tx.keeps_rule("a void takes effect as it's made", voids_apply)
+    proved require kept_voids_apply
 
     are_limited = reports.all_changes(before.reports, ((_, _, number), _, _) => {
       number <= usual_reports_per_village

@@ -2,7 +2,7 @@
 // would notice if a rule were weakened or removed.
 
 import ./group { Threshold }
-import ./samples { april, canal_group, listed, measured, send }
+import ./samples { april, canal_group, listed, measured, ripens, send }
 import ./village { Sowing, Village }
 
 const harvest_time = april(10).start_of_day()
@@ -252,7 +252,7 @@ test "a return that counts can't be withdrawn, even by taking its place's area a
   send(edit unsown, "a", :not_sown)
   if each(true, false) { send(edit unsown, "r1", measured(900)) }
   expect broken_rule(before, "farid", state => state.groups.put(("wheat", "canal"), unsown))
-    == "a return that counts is never withdrawn"
+    == "a return counts until its result is voided"
 }
 
 test "a new group has no news in it" {
@@ -262,7 +262,7 @@ test "a new group has no news in it" {
     == "a new group is as it was listed"
 }
 
-const only_by_reports = "a village changes only by a filed report"
+const only_by_reports = "a village changes only by a report or a void"
 
 test "a village changes only by a report about it, and only as that says" {
   expect broken_rule(planned(), "farid", state => apply(edit state, "a", :missed))
@@ -377,4 +377,72 @@ test "an open round keeps its district, crop and season, and is never removed" {
       }
     })
   }) == same_survey
+}
+
+// Village a has sent this report, and okara and kasur each have a supervisor.
+fn supervised(report: Report) -> State {
+  var state = planned()
+  state.postings.put("saima", Posting { role: :supervisor, districts: ["okara"] })
+  state.postings.put("kiran", Posting { role: :supervisor, districts: ["kasur"] })
+  apply(edit state, "a", report)
+  file(edit state, report)
+  state
+}
+
+// Saves a void of one of village a's reports, and leaves the group alone.
+fn record_void(edit state: State, voided_by: Str = "saima", number: Int = 1) {
+  state.voids.put(("wheat", "a", number), Void {
+    reason: "A slip",
+    voided_by,
+    voided_at: harvest_time,
+  })
+}
+
+fn relist(edit state: State) { state.groups.put(("wheat", "canal"), canal_group()) }
+
+fn void_only_report(edit state: State, voided_by: Str = "saima") {
+  record_void(edit state, voided_by)
+  relist(edit state)
+}
+
+test "only a district's supervisors void its reports, and a void never changes" {
+  var before = supervised(measured(900))
+  expect broken_rule(before, "saima", state => void_only_report(edit state)) is none
+  for other in ["farid", "sana", "kiran", ""] {
+    expect broken_rule(before, other, state => void_only_report(edit state, other))
+      == "only a district's supervisors void its reports"
+  }
+
+  void_only_report(edit before)
+  expect broken_rule(before, "saima", state => record_void(edit state, "kiran"))
+    == "a void never changes"
+  expect broken_rule(before, "saima", state => state.voids.remove(("wheat", "a", 1)))
+    == "a void never changes"
+}
+
+test "a void can't be made and ignored, backdated, put in another's name, or be of no report" {
+  (before, as_made) = (supervised(measured(900)), "a void takes effect as it's made")
+  expect broken_rule(before, "saima", state => record_void(edit state, number: each(1, 2)))
+    == as_made
+  expect broken_rule(before, "saima", state => void_only_report(edit state, "kiran")) == as_made
+  expect broken_rule(before, "saima", state => void_only_report(edit state), harvest_time + 1s)
+    == as_made
+}
+
+test "a void excuses no change but the one that the remaining reports give" {
+  var before = supervised(:not_sown)
+  expect broken_rule(before, "saima", state => {
+    void_only_report(edit state)
+    apply(edit state, each("a", "b"), measured(900))
+  }) == only_by_reports
+
+  before = supervised(ripens(9))
+  add_report(edit before, "a", measured(900))
+  expect broken_rule(before, "saima", state => void_only_report(edit state))
+    == "a return counts until its result is voided"
+}
+
+fn add_report(edit state: State, code: Code, report: Report) {
+  apply(edit state, code, report)
+  state.file("wheat", code, FiledReport { report, filed_by: "farid", filed_at: harvest_time })
 }

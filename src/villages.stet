@@ -1,4 +1,4 @@
-// The routes for reporting on a village, and seeing where its return stands.
+// The routes for reporting on a village, voiding a report, and seeing where its return stands.
 import error
 import json { Json }
 import time
@@ -9,15 +9,17 @@ import ./calendar { Date, Window }
 import ./code { Code }
 import ./editions
 import ./group { Group, Standing }
+import ./history
 import ./paging { Page }
-import ./state { database, FiledReport, one_report_explains, State }
-import ./village { Acres, KgPerAcre, Report, Status }
+import ./state { database, FiledReport, one_report_explains, Reason, State, Void }
+import ./village { Acres, KgPerAcre, Refusal, Report, Status, Village }
 
 pub fn add_routes(edit router: http.Router<Text>) {
   router.read("GET /rounds/:id/villages", list)
   router.read("GET /rounds/:id/villages/:code", show)
   router.read("GET /rounds/:id/villages/:code/reports", list_reports)
   router.write("POST /rounds/:id/villages/:code/reports", file_report)
+  router.write("POST /rounds/:id/villages/:code/reports/:number/void", void_report)
 }
 
 data VillageView {
@@ -98,6 +100,10 @@ fn find(state: State, round_id: Str, code: Code) -> (Code, Group, Size) {
   (group_code, group, at)
 }
 
+fn conflict(refusal: Refusal) -> error.Error {
+  error.conflict("{refusal.reason}", code: "{refusal}")
+}
+
 fn file_report(
   caller: SignedIn<Text>,
   request: Request,
@@ -110,9 +116,7 @@ fn file_report(
     round = access.round(state, tx.user_id, id, :report)
     var (group_code, group, at) = find(state, id, code)
     spec earlier = group
-    group.record(at, report, today) catch refusal {
-      fail error.conflict("{refusal.reason}", code: "{refusal}")
-    }
+    group.record(at, report, today) catch refusal { fail conflict(refusal) }
 
     if not state.has_room_for_report(id, code, tx.user_id, tx.now) {
       fail error.new(
@@ -122,16 +126,67 @@ fn file_report(
       )
     }
 
-    spec reports_before = state.reports
+    spec before = state
     filed = FiledReport { report, filed_by: tx.user_id, filed_at: tx.now }
     state.file(id, code, filed)
-    proof one_report_explains(reports_before, state.reports, id, earlier, group, at, filed)
+    proof one_report_explains(before, state, id, earlier, group, at, filed)
     editions.save_group(edit state, id, group_code, group, village: code, now: tx.now)
     Created(view(group_code, group, at, round.window_days, today)).respond()
   })
 }
 
-data ReportView is Json { report: Report, filed_by: Text, filed_at: Moment }
+data NewVoid is Json { reason: Reason }
+
+fn void_report(
+  caller: SignedIn<Text>,
+  request: Request,
+  id: Str,
+  code: Code,
+  number: Int,
+  new: NewVoid,
+) -> Response {
+  database.write(request, caller, (state, tx) => {
+    today = calendar.day_of(tx.now)
+    round = access.round(state, tx.user_id, id, :void)
+    var (group_code, group, at) = find(state, id, code)
+    village = group.members[at].village
+    _ = error.found(state.reports.get((id, code, number)))
+    check_voidable(state, id, village, number)
+
+    void = Void { reason: new.reason, voided_by: tx.user_id, voided_at: tx.now }
+    state.voids.insert((id, code, number), void)
+    remaining = state.unvoided(id, code)
+    group.restate(at, history.replay(village, remaining), today) catch refusal {
+      fail conflict(refusal)
+    }
+
+    editions.save_group(edit state, id, group_code, group, village: code, now: tx.now)
+    http.json_of(200, view(group_code, group, at, round.window_days, today))
+  })
+}
+
+fn check_voidable(state: State, round_id: Str, village: Village, number: Int) {
+  if state.voids.has((round_id, village.code, number)) {
+    fail error.conflict("That report has already been voided.", code: "already_voided")
+  }
+
+  reports = state.unvoided(round_id, village.code)
+  if history.first_in_need_of(number, village, reports) is some(other) {
+    fail error.conflict(
+      "Report {other} would have been refused without this one.",
+      code: "report_needed",
+    )
+  }
+}
+
+data VoidView { by: Text, at: Moment, reason: Text }
+
+data ReportView { number: Int, report: Report, filed_by: Text, filed_at: Moment, voided: VoidView? }
+ReportView is Json { writes_null = true }
+
+fn name_of(member_id: Str) -> Text {
+  (database.members().get(member_id) else panic("accounts are never removed")).name
+}
 
 fn list_reports(
   caller: SignedIn<Text>,
@@ -143,13 +198,21 @@ fn list_reports(
   filed = database.read(request, state => {
     _ = access.round(state, caller.id, id, :see_villages)
     _ = find(state, id, code)
-    state.reports.all().under((id, code)).page(wanted.from, wanted.limit, (_, row) => row)
+    state.reports.all()
+      .under((id, code))
+      .page(wanted.from, wanted.limit, (key, row) => (key.2, row, state.voids.get(key)))
   })
 
-  accounts = database.members()
-  items = filed.items.map(row => {
-    author = accounts.get(row.filed_by) else panic("accounts are never removed")
-    ReportView { report: row.report, filed_by: author.name, filed_at: row.filed_at }
+  items = filed.items.map(((number, row, void)) => ReportView {
+    number,
+    report: row.report,
+    filed_by: name_of(row.filed_by),
+    filed_at: row.filed_at,
+    voided: void.map(it => VoidView {
+      by: name_of(it.voided_by),
+      at: it.voided_at,
+      reason: it.reason,
+    }),
   })
 
   Page { items, next: filed.next }

@@ -1,0 +1,217 @@
+// A supervisor voids a mistaken report.
+import json
+import tasks
+import server/scenarios { Reply, day, kill, start, wait }
+import ./bureau {
+  District, appoint, conflict_in, group_of, harvested, harvested_on, missed, with_server,
+}
+
+with scenarios
+
+const ten_days_ago = "2027-02-19"
+const today = "2027-03-01"
+
+const not_sown = `{"type":"not_sown"}`
+const sown = `{"type":"sowing","sown_on":"2026-11-21","acres":500}`
+
+// Opens a round with a window of 7 days, which closes in 30. Its one group has a threshold of 60%.
+fn planned() -> District {
+  statistician = appoint("sana", "statistician", []).0
+  supervisor = appoint("saima", "supervisor", ["okara"]).0
+  field = appoint("farid", "field", ["okara"]).0
+  new = """
+    \{"district":"okara","crop":"wheat","season":"rabi-2027",
+      "window_days":7,"closes_on":"2027-03-31"}
+    """
+  round = "/rounds/{statistician.post("/rounds", new).text_at("id")}"
+  canal = group_of(
+    "canal",
+    [harvested_on(ten_days_ago, "a", 600), harvested_on(ten_days_ago, "b", 400)],
+    [harvested_on(today, "r", 300), harvested_on(today, "s", 200)],
+    threshold: 60,
+  )
+  expect statistician.post("{round}/groups", canal).status() == 201
+  District { statistician, supervisor, field, round }
+}
+
+fn send(okara: District, village: Str, reports: List<Text>) {
+  for report in reports { expect okara.report(village, report).status() == 201 }
+}
+
+fn close(okara: District) {
+  expect okara.statistician.post("{okara.round}/close", "").status() == 200
+}
+
+fn get(okara: District, path: Str) -> Reply { okara.supervisor.get("{okara.round}/{path}") }
+
+// The named fields of a reply that succeeded, with spaces between them.
+fn fields(reply: Reply, names: Str) -> Text {
+  expect reply.status() == 200
+  names.words().map(name => reply.json_at(name).replace("\"", "")).join(" ")
+}
+
+fn latest_edition(okara: District) -> Text {
+  number = get(okara, "editions").int_at("items.0.number")
+  fields(get(okara, "editions/{number}"), "number revised_for estimate.grade estimate.kg_per_acre")
+}
+
+fn chased(okara: District) -> List<Text> {
+  list = get(okara, "chase-list")
+  List.filled_by(
+    list.int_at("items.size"),
+    at => fields(list, "items.{at}.village items.{at}.acres"),
+  )
+}
+
+test "a result that was filed under the wrong village is voided, and the true ones follow" {
+  with_server(() => {
+    okara = planned()
+    send(okara, "a", [harvested(900)])
+    close(okara)
+    expect latest_edition(okara) == "1 null final 900.00"
+    first = get(okara, "editions/1").body
+
+    expect fields(okara.void("a", 1), "status harvest_on kg_per_acre") == "late {ten_days_ago} null"
+    expect latest_edition(okara) == "2 a provisional null"
+    second = get(okara, "editions/2")
+    expect second.json_at("estimate.groups.0.gap_acres") == "600.00"
+    expect chased(okara) == ["a 600.00", "b 400.00"]
+
+    send(okara, "b", [harvested(900)])
+    send(okara, "a", [harvested(1500)])
+    expect latest_edition(okara) == "4 a final 1260.00"
+    expect get(okara, "editions/1").body == first
+
+    kill()
+    start([])
+    reports = get(okara, "villages/a/reports")
+    expect fields(reports, "items.0.number items.0.report.kg_per_acre items.0.filed_by")
+      == "1 900.00 farid"
+    expect fields(reports, "items.0.voided.by items.0.voided.reason") == "saima Wrong village"
+    expect reports.text_at("items.0.voided.at") == second.text_at("issued_at")
+    expect fields(reports, "items.1.number items.1.voided") == "2 null"
+
+    next = get(okara, "villages/a/reports?limit=1").text_at("next")
+    expect get(okara, "villages/a/reports?from={next}").int_at("items.0.number") == 2
+  })
+}
+
+test "a return came on the day of its earliest unvoided result, and voided ones still lock the plan" {
+  with_server(() => {
+    okara = planned()
+    send(okara, "a", [harvested(900, on: "2027-02-24")])
+    wait(day * 3)
+    send(okara, "a", [1500, 15_000].map(kg => harvested(kg, on: "2027-02-24")))
+    expect fields(okara.void("a", 3), "status kg_per_acre") == "received 1500.00"
+    expect fields(okara.void("a", 1), "status kg_per_acre") == "received_late 1500.00"
+    expect fields(okara.void("a", 2), "status kg_per_acre") == "late null"
+
+    (sana, canal) = (okara.statistician, "{okara.round}/groups/canal")
+    expect conflict_in(sana.patch(canal, `{"threshold_percent":40}`)) == "results_filed"
+    expect conflict_in(sana.delete(canal)) == "group_has_reports"
+  })
+}
+
+test "a report that a later one needs is voided only after that one" {
+  with_server(() => {
+    okara = planned()
+    send(okara, "b", [harvested(900)])
+    send(okara, "a", [not_sown, sown, harvested(1500)])
+    refused = okara.void("a", 2)
+    expect conflict_in(refused) == "report_needed"
+    expect refused.text_at("message").starts_with("Report 3 ")
+
+    for (number, left) in [
+      (3, "900.00 provisional"),
+      (2, "400.00 final"),
+      (1, "1000.00 provisional"),
+    ] {
+      expect okara.void("a", number).status() == 200
+      expect fields(get(okara, "estimate"), "groups.0.planted_acres grade") == left
+    }
+  })
+}
+
+test "a void can't leave a village not sown while a reserve's result counts in its place" {
+  with_server(() => {
+    okara = planned()
+    send(okara, "a", [missed, not_sown, sown])
+    expect okara.report("r", harvested(900)).json_at("counts") == "true"
+    expect conflict_in(okara.void("a", 3)) == "reserve_returned"
+
+    for number in [2, 3] { expect okara.void("a", number).status() == 200 }
+    estimate = get(okara, "estimate")
+    expect fields(estimate, "groups.0.covered_acres groups.0.planted_acres") == "600.00 1000.00"
+    expect fields(estimate, "grade kg_per_acre") == "final 900.00"
+  })
+}
+
+fn because(reason: Str) -> Text { json.object().put("reason", reason).finish() }
+
+test "only the district's supervisors void a report, with a reason, and only once" {
+  with_server(() => {
+    okara = planned()
+    send(okara, "a", [harvested(900)])
+    (saima, path) = (okara.supervisor, "{okara.round}/villages/a/reports/1/void")
+    expect okara.field.post(path, because("Mine")).status() == 403
+    expect okara.statistician.post(path, because("Too low")).status() == 403
+    expect appoint("kiran", "supervisor", ["kasur"]).0.post(path, because("Too low")).status()
+      == 404
+
+    for number in [-1, 0, 2] { expect okara.void("a", number).status() == 404 }
+    expect okara.void("nowhere", 1).status() == 404
+    for reason in ["", " \t", "ب".repeat(201)] {
+      expect saima.post(path, because(reason)).status() == 400
+    }
+
+    expect saima.post(path, `{}`).status() == 400
+
+    longest = "ب".repeat(200)
+    expect saima.post(path, because(longest)).status() == 200
+    expect conflict_in(okara.void("a", 1)) == "already_voided"
+    expect get(okara, "villages/a/reports").text_at("items.0.voided.reason") == longest
+  })
+}
+
+test "a village whose result is voided may be reported missed" {
+  with_server(() => {
+    okara = planned()
+    send(okara, "a", [harvested(900)])
+    _ = okara.void("a", 1)
+    expect okara.report("a", missed).text_at("replaced_by") == "r"
+  })
+}
+
+test "the daily limit never refuses a void, and a void makes no room under it" {
+  with_server(() => {
+    okara = planned()
+    reports = "{okara.round}/villages/a/reports"
+    for kg in 1..=210 {
+      expect okara.supervisor.post(reports, harvested(kg)).status() == 201
+    }
+
+    expect fields(okara.void("a", 210), "kg_per_acre") == "209.00"
+    expect okara.supervisor.post(reports, harvested(900)).text_at("error") == "too_many_reports"
+  })
+}
+
+fn void_twice(okara: District) -> List<Reply> {
+  tasks.map(["one", "other"], key => {
+    client = okara.supervisor.with_header("idempotency-key", key)
+    client.post("{okara.round}/villages/a/reports/1/void", because(key))
+  })
+}
+
+test "whatever fails, a report that's voided twice at once gets one void and one revision" {
+  with_server(() => {
+    okara = planned()
+    send(okara, "a", [harvested(900)])
+    close(okara)
+    _ = simulate(() => void_twice(okara))
+
+    statuses = void_twice(okara).map(reply => reply.status())
+    winner = get(okara, "villages/a/reports").text_at("items.0.voided.reason")
+    expect statuses == if winner == "one" { [200, 409] } else { [409, 200] }
+    expect latest_edition(okara) == "2 a provisional null"
+  })
+}
