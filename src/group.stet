@@ -1,7 +1,7 @@
 // A sampling group, and how its reserves stand in for villages whose harvests were missed.
 //
 // Each sampled village makes one *place* in the sample, and holds it at first. A reserve takes over
-// a place, and only a place's holder counts.
+// a place, which only a void can give back, and only a place's holder counts.
 import time
 import server/store
 import ./calendar { Window }
@@ -129,6 +129,27 @@ pub fn Group.restate(edit self, at: Size, village: Village, today: time.Date) {
   @call_up_reserves(today)
 }
 
+// Returns the group with a sampled village in its place again, and its reserves back on standby.
+pub fn Group.with_place_back(self, place: Size) -> Group {
+  require place < @holders.size and @members[place].place == place
+
+  members = List.filled_by(@members.size, at => {
+    member = @members[at]
+    if at != place and member.place == place { Member { ..member, place: none } } else { member }
+  })
+
+  var holders = copy @holders
+  holders[place] = place
+  Group { threshold: @threshold, members, holders }
+}
+
+// The reserves that hold this place or have held it.
+pub fn Group.stand_ins(self, place: Size) -> List<Code> {
+  @members[@holders.size..]
+    .filter(member => member.place == place)
+    .map(member => member.village.code)
+}
+
 pub fn Group.is_replaced_sample(self, at: Size) -> Bool {
   at < @holders.size and @holders[at] != at
 }
@@ -207,12 +228,12 @@ fn Member.can_stand_in(self, today: time.Date) -> Bool {
   }
 }
 
-// Whether this group could be a later state of `before`. The claims and the stored rules call this,
-// and nothing that changes a group does.
+// Whether this group could be a later state of `before`, with no place given back. The claims and
+// the stored rules call this, and nothing that changes a group does.
 pub fn Group.follows(self, before: Group) -> Bool {
   claim never panics
 
-  // So a village that has been replaced never counts again.
+  // So a village that has been replaced still doesn't count.
   claim if result {
     every at in 0..before.members.size {
       if before.standing(at) is :replaced { @standing(at) is :replaced }
@@ -226,8 +247,7 @@ pub fn Group.follows(self, before: Group) -> Bool {
       @members[at].village.code == member.village.code
         and (member.place is none or @members[at].place == member.place)
     })
-    // A place passes only from a village with nothing to measure, and only to one that has never
-    // held a place.
+    // A place passes only from a village with nothing to measure, and only to a reserve on standby.
     and every place, holder in before.holders {
       @holders[place] == holder
         or (@members[holder].village.outcome is :missed | :not_sown

@@ -227,11 +227,16 @@ pub State is saved_state.Stored {
 
     tx.guard_rule("a group lists each village once", are_listed_once)
 
-    places_are_kept = groups.all_changes(before.groups, (_, earlier, later) => {
-      if earlier is some(was) and later is some(group) { group.follows(was) } else { true }
+    places_are_kept = groups.all_changes(before.groups, ((id, _), earlier, later) => {
+      if earlier is some(was) and later is some(group) {
+        keeps_places(before, after, id, was, group)
+      } else {
+        true
+      }
     })
 
-    kept_places = tx.keeps_rule("a place passes only to a reserve, and never back", places_are_kept)
+    kept_places =
+      tx.keeps_rule("a place passes only to a reserve, or back by a void", places_are_kept)
     proved require kept_places
 
     returns_are_kept = groups.all_changes(before.groups, ((id, _), earlier, later) => {

@@ -232,7 +232,7 @@ test "a replaced village can't get its place back by a fresh group, or by a remo
   expect broken_rule(replaced, "sana", remove_group) == "a group that has a report is never removed"
 }
 
-const only_to_reserves = "a place passes only to a reserve, and never back"
+const only_to_reserves = "a place passes only to a reserve, or back by a void"
 
 test "a saved group's sample can't be swapped, cut or added to" {
   (a, b, c) = (listed("a", 500), listed("b", 300), listed("c", 200))
@@ -445,4 +445,28 @@ test "a void excuses no change but the one that the remaining reports give" {
 fn add_report(edit state: State, code: Code, report: Report) {
   apply(edit state, code, report)
   state.file("wheat", code, FiledReport { report, filed_by: "farid", filed_at: harvest_time })
+}
+
+test "a place goes back only as its last miss is voided" {
+  var before = supervised(:missed)
+  expect broken_rule(before, "saima", state => void_only_report(edit state)) is none
+  add_report(edit before, "a", :missed)
+  expect broken_rule(before, "saima", state => void_only_report(edit state)) == only_to_reserves
+}
+
+test "a place never goes back once its reserve has had a result, even a voided one" {
+  var before = supervised(:missed)
+  before.file("wheat", "r1", FiledReport {
+    report: measured(900),
+    filed_by: "farid",
+    filed_at: harvest_time,
+  })
+
+  before.voids.insert(("wheat", "r1", 1), Void {
+    reason: "A slip",
+    voided_by: "saima",
+    voided_at: harvest_time,
+  })
+
+  expect broken_rule(before, "saima", state => void_only_report(edit state)) == only_to_reserves
 }

@@ -149,17 +149,12 @@ fn void_report(
     today = calendar.day_of(tx.now)
     round = access.round(state, tx.user_id, id, :void)
     var (group_code, group, at) = find(state, id, code)
-    village = group.members[at].village
-    _ = error.found(state.reports.get((id, code, number)))
-    check_voidable(state, id, village, number)
+    voided = error.found(state.reports.get((id, code, number))).report
+    check_voidable(state, id, group.members[at].village, number)
 
     void = Void { reason: new.reason, voided_by: tx.user_id, voided_at: tx.now }
     state.voids.insert((id, code, number), void)
-    remaining = state.unvoided(id, code)
-    group.restate(at, history.replay(village, remaining), today) catch refusal {
-      fail conflict(refusal)
-    }
-
+    apply_void(state, id, edit group, at, voided, today)
     editions.save_group(edit state, id, group_code, group, village: code, now: tx.now)
     http.json_of(200, view(group_code, group, at, round.window_days, today))
   })
@@ -176,6 +171,35 @@ fn check_voidable(state: State, round_id: Str, village: Village, number: Int) {
       "Report {other} would have been refused without this one.",
       code: "report_needed",
     )
+  }
+}
+
+// Brings the group up to date with `state`, in which a report about the member at `at` was voided.
+fn apply_void(
+  state: State,
+  round_id: Str,
+  edit group: Group,
+  at: Size,
+  voided: Report,
+  today: time.Date,
+) {
+  village = group.members[at].village
+  remaining = state.unvoided(round_id, village.code)
+  was_last_miss = voided is :missed and remaining.all(entry => entry.report is not :missed)
+  if was_last_miss and group.is_replaced_sample(at) {
+    // Otherwise a supervisor could pick between the village's result and the reserve's.
+    if state.has_reserve_result(round_id, group, at) {
+      fail error.conflict(
+        "A reserve that stands for the village has had a result.",
+        code: "reserve_returned",
+      )
+    }
+
+    group = group.with_place_back(at)
+  }
+
+  group.restate(at, history.replay(village, remaining), today) catch refusal {
+    fail conflict(refusal)
   }
 }
 

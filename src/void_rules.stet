@@ -11,6 +11,15 @@ fn FiledReport.entry(self, number: Int) -> history.Entry {
   history.Entry { number, report: @report, filed_on: calendar.day_of(@filed_at) }
 }
 
+// Whether a reserve that stands for this place has ever had a result, even one that's now voided.
+pub fn State.has_reserve_result(self, round_id: Str, group: Group, place: Size) -> Bool {
+  group.stand_ins(place).any(reserve => @has_had_result(round_id, reserve))
+}
+
+fn State.has_had_result(self, round_id: Str, village: Code) -> Bool {
+  @reports.all().under((round_id, village)).values().any(filed => filed.report is :result(_))
+}
+
 // The village's reports that this change has voided.
 fn just_voided(before: State, after: State, round_id: Str, village: Code) -> List<Report> {
   keys =
@@ -38,4 +47,19 @@ fn keeps_unvoided_returns(
         and not member.village.has_return()
         and just_voided(before, after, round_id, member.village.code).any(it => it is :result(_)))
   }
+}
+
+// Whether places have passed only to reserves, apart from one that this change may give back.
+fn keeps_places(before: State, after: State, round_id: Str, earlier: Group, later: Group) -> Bool {
+  later.follows(earlier) or any place in 0..earlier.holders.size {
+    may_go_back(before, after, round_id, earlier, place)
+      and later.follows(earlier.with_place_back(place))
+  }
+}
+
+fn may_go_back(before: State, after: State, round_id: Str, group: Group, place: Size) -> Bool {
+  village = group.sampled(place).code
+  just_voided(before, after, round_id, village).has(:missed)
+    and after.unvoided(round_id, village).all(entry => entry.report is not :missed)
+    and not after.has_reserve_result(round_id, group, place)
 }

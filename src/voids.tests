@@ -112,6 +112,82 @@ test "a return came on the day of its earliest unvoided result, and voided ones 
   })
 }
 
+test "a village gets its place back when its last miss is voided, and its result then counts" {
+  with_server(() => {
+    okara = planned()
+    send(okara, "a", [missed, missed, harvested(1500)])
+    close(okara)
+    expect fields(okara.void("a", 1), "standing replaced_by") == "replaced r"
+    expect latest_edition(okara) == "1 null provisional null"
+
+    expect fields(okara.void("a", 2), "standing counts") == "active true"
+    expect fields(get(okara, "villages/r"), "standing status stands_for")
+      == "standby not_needed null"
+    expect latest_edition(okara) == "2 a final 1500.00"
+  })
+}
+
+test "a replaced reserve stays replaced until its place goes back, and may then fill another" {
+  with_server(() => {
+    okara = planned()
+    for village in ["a", "r", "b"] { send(okara, village, [missed]) }
+    expect fields(get(okara, "chase-list"), "items.0.village needs_reserve.0.village") == "s b"
+    expect fields(okara.void("r", 1), "standing status") == "replaced not_needed"
+
+    expect fields(okara.void("a", 1), "standing status") == "active late"
+    expect fields(get(okara, "villages/r"), "standing stands_for") == "active b"
+    expect fields(get(okara, "villages/s"), "standing stands_for") == "standby null"
+    expect fields(get(okara, "chase-list"), "needs_reserve") == "[]"
+    expect chased(okara) == ["a 600.00", "r 400.00"]
+  })
+}
+
+test "a reserve that's freed after its harvest date fills no vacancy" {
+  with_server(() => {
+    okara = planned()
+    send(okara, "a", [missed])
+    wait(day)
+    send(okara, "b", [missed])
+    expect fields(okara.void("a", 1), "standing") == "active"
+    expect fields(get(okara, "villages/r"), "standing") == "standby"
+    expect fields(get(okara, "chase-list"), "needs_reserve.0.village") == "b"
+  })
+}
+
+test "a village never gets its place back once a reserve there has had a result" {
+  with_server(() => {
+    okara = planned()
+    send(okara, "a", [missed])
+    send(okara, "r", [harvested(900)])
+    expect conflict_in(okara.void("a", 1)) == "reserve_returned"
+    expect fields(okara.void("r", 1), "standing status stands_for") == "active due a"
+    expect conflict_in(okara.void("a", 1)) == "reserve_returned"
+
+    // It's the same once that reserve has been replaced in turn.
+    expect okara.report("r", missed).text_at("replaced_by") == "s"
+    expect conflict_in(okara.void("a", 1)) == "reserve_returned"
+    expect fields(get(okara, "villages/a/reports"), "items.0.voided") == "null"
+  })
+}
+
+test "when a miss is voided as its reserve sends a result, just one of the two villages counts" {
+  with_server(() => {
+    okara = planned()
+    send(okara, "a", [missed, harvested(1500)])
+    replies = simulate(only: [], () => tasks.map(["a", "r"], village => {
+      if village == "a" { okara.void("a", 1) } else { okara.report("r", harvested(900)) }
+    }))
+
+    expect replies[1].status() == 201
+    figures = fields(get(okara, "estimate"), "groups.0.returns kg_per_acre")
+    if replies[1].json_at("counts") == "true" {
+      expect conflict_in(replies[0]) == "reserve_returned" and figures == "1 900.00"
+    } else {
+      expect fields(replies[0], "counts") == "true" and figures == "1 1500.00"
+    }
+  })
+}
+
 test "a report that a later one needs is voided only after that one" {
   with_server(() => {
     okara = planned()
