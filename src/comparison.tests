@@ -12,7 +12,7 @@ type Threshold = Int where 1 <= it <= 100_00
 type Days = Int where 0 <= it <= 10
 type Zone = barani | canal
 
-// A u8 picks a village.
+// A u8 picks a village, or the report to void.
 type Action =
   | sow(u8, Area)
   | sow_late(u8, Days)
@@ -20,6 +20,7 @@ type Action =
   | ripen(u8, Days)
   | measure(u8, Days, Yield)
   | miss(u8)
+  | void(u8)
   | add_reserve(Zone, Area, Days)
   | set_threshold(Zone, Threshold)
   | resend_threshold(Zone)
@@ -93,6 +94,7 @@ fn Trial.take_action(edit self, action: Action) {
     :ripen(pick, days) => @report(pick, :ripens(today - 5 + days))
     :measure(pick, days, kg) => @report(pick, :cut(today + 1 - days, kg))
     :miss(pick) => @report(pick, :missed)
+    :void(pick) => @void(pick)
     :add_reserve(zone, acres, days) => {
       row = Row {
         code: "r{@model.rows.size}",
@@ -114,6 +116,7 @@ fn Trial.take_action(edit self, action: Action) {
     :wait(days) => {
       wait(day * days, jumps: 2)
       @okara.field = log_in(@okara.field.name)
+      @okara.supervisor = log_in(@okara.supervisor.name)
       @okara.statistician = log_in(sana.name)
       @model.today += days
       if @model.today > @model.last_day and not @model.is_closed() { @model.issue(none) }
@@ -150,6 +153,22 @@ fn Trial.report(edit self, pick: u8, news: News) {
     expect reply.status() == 409 and reply.text_at("error") == refusal
   } else {
     expect reply.status() == 201 and json.decode<model.Village>(reply.body) == @model.village(at)
+  }
+}
+
+// This counts back from the round's latest report.
+fn Trial.void(edit self, pick: u8) {
+  if @model.reports.is_empty() { return }
+  position = @model.reports.size - 1 - Int(pick) % @model.reports.size
+  (at, number) = (@model.reports[position].at, @model.reports[position].number)
+  reply = @okara.void(@model.rows[at].code, number)
+  if @model.void(position) is some(refusal) {
+    expect reply.status() == 409 and reply.text_at("error") == refusal.code
+    if refusal.needed_by is some(other) {
+      expect reply.text_at("message").starts_with("Report {other} ")
+    }
+  } else {
+    expect reply.status() == 200 and json.decode<model.Village>(reply.body) == @model.village(at)
   }
 }
 
@@ -203,5 +222,16 @@ test "the server agrees with a plain model through a long season" {
   set_time_limit(5m)
   var rng = random.new(each(0..16)), actions = List<Action>()
   for _ in 0..100 { actions.push(draw(edit rng)) }
+  compare(actions)
+}
+
+test "the server agrees with a plain model through a season of mistakes and voids" {
+  set_time_limit(5m)
+  var rng = random.new(each(16..32)), actions = List<Action>()
+  for _ in 0..100 {
+    actions.push(draw(edit rng))
+    if rng.below(5) < 2 { actions.push(:void(u8(rng.below(16)))) }
+  }
+
   compare(actions)
 }

@@ -42,6 +42,7 @@ pub data Model {
   last_day: Int,
   today: Int = 1,
   has_result: Bool = false,
+  reports: List<Filed> = [],  // The oldest comes first.
   editions: List<Edition> = [],  // The newest comes first.
 }
 
@@ -64,36 +65,89 @@ pub type News =
   | cut(day: Int, kg: Int)
   | missed
 
+// `was` is the village just before this report, so its first report has its listing.
+pub data Filed { at: Int, number: Int, news: News, day: Int, was: Row, is_voided: Bool = false }
+
+pub fn Model.reports_on(self, at: Int) -> List<Filed> { @reports.filter(filed => filed.at == at) }
+
+fn Model.is_covered_by_reserve(self, at: Int) -> Bool {
+  @rows[at].is_replaced
+    and @rows.any(other => other.stands_for == at and other.kg() is not none and @weight(other) > 0)
+}
+
 // Takes in news of a village, or returns the code of its refusal.
 pub fn Model.hear(edit self, at: Int, news: News) -> Text? {
-  today = @today
-  has_reserve_result = @rows[at].is_replaced
-    and @rows.any(other => other.stands_for == at and other.kg() is not none and @weight(other) > 0)
-  if has_reserve_result and news is :not_sown { return "reserve_returned" }
+  if @is_covered_by_reserve(at) and news is :not_sown { return "reserve_returned" }
+  filed = Filed { at, number: @reports_on(at).size + 1, news, day: @today, was: @rows[at] }
+  if @rows[at].hear(news, filed.day) is some(refusal) { return refusal }
+  @reports.push(filed)
+  if news is :cut(_, _) { @has_result = true }
+  @settle(@rows[at].code)
+  none
+}
 
-  edit row = @rows[at]
-  if row.kg() is not none and news is :not_sown | :ripens(_) | :missed { return "already_returned" }
-  if row.crop is :bare and news is :cut(_, _) | :missed { return "not_sown" }
+fn Row.hear(edit self, news: News, today: Int) -> Text? {
+  if @kg() is not none and news is :not_sown | :ripens(_) | :missed { return "already_returned" }
+  if @crop is :bare and news is :cut(_, _) | :missed { return "not_sown" }
   if news is :sown(day, _) | :cut(day, _) and day > today { return "future_date" }
 
-  var next = copy row
+  var next = copy self
   match news {
     :sown(day, acres) => {
       (next.sown_day, next.acres) = (day, acres)
-      if row.crop is :bare { next.crop = :awaited }
+      if @crop is :bare { next.crop = :awaited }
     }
     :not_sown => (next.sown_day, next.crop) = (none, :bare)
     :ripens(day) => next.harvest_day = day
     :cut(day, kg) => {
-      first_came = if row.crop is :measured(_, received_day) { received_day } else { today }
+      first_came = if @crop is :measured(_, received_day) { received_day } else { today }
       (next.harvest_day, next.crop) = (day, :measured(kg, first_came))
     }
     :missed => next.crop = :lost
   }
 
   if next.sown_day is some(day) and day > next.harvest_day { return "harvest_before_sowing" }
-  row = next
-  if news is :cut(_, _) { @has_result = true }
+  self = next
+  none
+}
+
+// `needed_by` is the number of the report that needs the one that was to be voided.
+pub data VoidRefusal { code: Text, needed_by: Int? = none }
+
+// Voids the report at this position in `reports`, or says why not.
+pub fn Model.void(edit self, position: Int) -> VoidRefusal? {
+  (at, number) = (@reports[position].at, @reports[position].number)
+  if @reports[position].is_voided { return VoidRefusal { code: "already_voided" } }
+
+  (stands_for, is_replaced) = (@rows[at].stands_for, @rows[at].is_replaced)
+  var row = Row { ..@reports_on(at)[0].was, stands_for, is_replaced }
+  left = @reports_on(at).filter(filed => not filed.is_voided and filed.number != number)
+  for filed in left {
+    if row.hear(filed.news, filed.day) is some(refusal) {
+      expect refusal == "not_sown" or refusal == "harvest_before_sowing"
+      return VoidRefusal { code: "report_needed", needed_by: filed.number }
+    }
+  }
+
+  goes_back = is_replaced and stands_for == at and not left.any(filed => filed.news is :missed)
+  was_measured = @reports.any(filed => {
+    filed.news is :cut(_, _) and filed.at != at and @rows[filed.at].stands_for == at
+  })
+
+  if (goes_back and was_measured) or (row.crop is :bare and @is_covered_by_reserve(at)) {
+    return VoidRefusal { code: "reserve_returned" }
+  }
+
+  if goes_back {
+    for edit other in @rows {
+      if other.stands_for == at { (other.stands_for, other.is_replaced) = (none, false) }
+    }
+
+    row.is_replaced = false
+  }
+
+  @rows[at] = row
+  @reports[position].is_voided = true
   @settle(@rows[at].code)
   none
 }
