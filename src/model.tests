@@ -42,7 +42,7 @@ pub data Model {
   last_day: Int,
   today: Int = 1,
   has_result: Bool = false,
-  reports: List<Filed> = [],  // The oldest comes first.
+  reports: List<Filed> = [],     // The oldest comes first.
   editions: List<Edition> = [],  // The newest comes first.
 }
 

@@ -9,6 +9,7 @@ import web
 const group_count = 50
 const half_group = 250  // Half of a group's villages are sampled, and half are reserves.
 const password = "a long password"
+const largest_result = `{"type":"result","harvest_on":"2000-01-01","kg_per_acre":1000000}`
 
 // Starts the server, and waits until it says that it's ready.
 fn start() -> exec.Child {
@@ -100,18 +101,23 @@ fn main() {
   // Each group misses a harvest, and its reserve's late return makes a revision.
   for group in 0..group_count {
     _ = post(saima, "/rounds/{id}/villages/{code_of(group, 0)}/reports", `{"type":"missed"}`)
-    _ = post(
-      saima,
-      "/rounds/{id}/villages/{code_of(group, half_group)}/reports",
-      `{"type":"result","harvest_on":"2000-01-01","kg_per_acre":1000000}`,
-    )
+    _ = post(saima, "/rounds/{id}/villages/{code_of(group, half_group)}/reports", largest_result)
+  }
+
+  // Each group also has a mistaken miss, and voiding that makes the village's result count.
+  longest = json.object().put("reason", "🌾".repeat(200)).finish()
+  for group in 0..group_count {
+    village = code_of(group, 1)
+    _ = post(saima, "/rounds/{id}/villages/{village}/reports", `{"type":"missed"}`)
+    _ = post(saima, "/rounds/{id}/villages/{village}/reports", largest_result)
+    _ = post(saima, "/rounds/{id}/villages/{village}/reports/1/void", longest)
   }
 
   _ = exec.stop(server, :kill, 0s)
   server = start()
-  check_count("editions", get(saima, "/rounds/{id}/editions?limit=200"), group_count + 1)
+  check_count("editions", get(saima, "/rounds/{id}/editions?limit=200"), group_count * 2 + 1)
   check_count("villages", get(saima, "/rounds/{id}/villages"), group_count * half_group * 2)
-  check_count("returns owed", get(saima, "/rounds/{id}/chase-list"), group_count * (half_group - 1))
+  check_count("returns owed", get(saima, "/rounds/{id}/chase-list"), group_count * (half_group - 2))
   if get(saima, "/rounds/{id}/estimate").at("kg_per_acre").float() != 1_000_000.0 {
     panic("the estimate is wrong")
   }
