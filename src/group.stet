@@ -122,7 +122,16 @@ pub fn Group.record(edit self, at: Size, report: Report, today: time.Date) {
 
 // Sets the member at `at` to what a void has left of it, and fills any vacancies.
 pub fn Group.restate(edit self, at: Size, village: Village, today: time.Date) {
-  require at < @members.size
+  require at < @members.size and village.code == @members[at].village.code
+  claim @follows(old self) and @threshold == old @threshold
+  claim if succeeds { uses_its_reserves(self, today) } else { self == old self }
+
+  // It changes that village and no other, and takes away no return but that village's.
+  claim @members.size == old @members.size
+  claim if succeeds { @has_only_changed(old self, at, village) }
+  claim every place, holder in old @holders {
+    @keeps_return_of(old self, place) or (holder == at and not village.has_return())
+  }
 
   if village.outcome is :not_sown and @is_covered_by_reserve(at) { fail Refusal.reserve_returned }
   @members[at].village = village
@@ -132,6 +141,18 @@ pub fn Group.restate(edit self, at: Size, village: Village, today: time.Date) {
 // Returns the group with a sampled village in its place again, and its reserves back on standby.
 pub fn Group.with_place_back(self, place: Size) -> Group {
   require place < @holders.size and @members[place].place == place
+  require not @holder(place).has_return()
+  claim result.threshold == @threshold
+  claim result.members.size == @members.size and result.holders.size == @holders.size
+  claim every other, holder in @holders {
+    result.holders[other] == if other == place { place } else { holder }
+  }
+
+  claim every at, member in @members {
+    result.members[at].village == member.village
+      and result.members[at].place
+        == if at != place and member.place == place { none } else { member.place }
+  }
 
   members = List.filled_by(@members.size, at => {
     member = @members[at]
@@ -145,6 +166,10 @@ pub fn Group.with_place_back(self, place: Size) -> Group {
 
 // The reserves that hold this place or have held it.
 pub fn Group.stand_ins(self, place: Size) -> List<Code> {
+  claim every at, member in @members {
+    if at >= @holders.size and member.place == place { result.has(member.village.code) }
+  }
+
   @members[@holders.size..]
     .filter(member => member.place == place)
     .map(member => member.village.code)
@@ -280,6 +305,13 @@ pub fn Group.is_as_listed(self) -> Bool {
   every at, member in @members {
     member.village.is_as_listed()
       and if at < @holders.size { @holders[at] == at } else { member.place is none }
+  }
+}
+
+// Whether the member at `at` is now this village, and the others are as they were.
+pub spec fn Group.has_only_changed(self, before: Group, at: Size, village: Village) -> Bool {
+  @members.size == before.members.size and every other, member in before.members {
+    @members[other].village == if other == at { village } else { member.village }
   }
 }
 

@@ -108,6 +108,12 @@ pub fn State.file(edit self, round_id: Str, village: Code, report: FiledReport) 
   @reports.insert((round_id, village, number), report)
 }
 
+pub fn State.void(edit self, key: (Text, Code, Int), void: Void) {
+  claim if (old self).is_up_to_date() { @is_up_to_date() }
+
+  @voids.insert(key, void)
+}
+
 pub fn State.latest_edition(self, round_id: Str) -> Edition? {
   @editions.get((round_id, @editions.count_under(round_id)))
 }

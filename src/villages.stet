@@ -11,7 +11,10 @@ import ./editions
 import ./group { Group, Standing }
 import ./history
 import ./paging { Page }
-import ./state { database, FiledReport, one_report_explains, Reason, State, Void }
+import ./state {
+  changes_by_void, database, FiledReport, just_voided, keeps_places, keeps_unvoided_returns,
+  one_report_explains, Reason, State, Void,
+}
 import ./village { Acres, KgPerAcre, Refusal, Report, Status, Village }
 
 pub fn add_routes(edit router: http.Router<Text>) {
@@ -149,19 +152,18 @@ fn void_report(
     today = calendar.day_of(tx.now)
     round = access.round(state, tx.user_id, id, :void)
     var (group_code, group, at) = find(state, id, code)
-    voided = error.found(state.reports.get((id, code, number))).report
     check_voidable(state, id, group.members[at].village, number)
-
     void = Void { reason: new.reason, voided_by: tx.user_id, voided_at: tx.now }
-    state.voids.insert((id, code, number), void)
-    apply_void(state, id, edit group, at, voided, today)
+    apply_void(edit state, id, edit group, at, number, void)
     editions.save_group(edit state, id, group_code, group, village: code, now: tx.now)
     http.json_of(200, view(group_code, group, at, round.window_days, today))
   })
 }
 
 fn check_voidable(state: State, round_id: Str, village: Village, number: Int) {
-  if state.voids.has((round_id, village.code, number)) {
+  key = (round_id, village.code, number)
+  if not state.reports.has(key) { fail error.not_found() }
+  if state.voids.has(key) {
     fail error.conflict("That report has already been voided.", code: "already_voided")
   }
 
@@ -174,16 +176,39 @@ fn check_voidable(state: State, round_id: Str, village: Village, number: Int) {
   }
 }
 
-// Brings the group up to date with `state`, in which a report about the member at `at` was voided.
+// Saves a void of a report about the member at `at`, and brings the group into line with it.
 fn apply_void(
-  state: State,
+  edit state: State,
   round_id: Str,
   edit group: Group,
   at: Size,
-  voided: Report,
-  today: time.Date,
+  number: Int,
+  void: Void,
 ) {
+  claim group.threshold == old group.threshold
+  claim if succeeds {
+    left = group.members[at].village
+    group.has_only_changed(old group, at, left)
+      and changes_by_void(old state, state, round_id, (old group).members[at].village, to: left)
+  }
+
+  claim if succeeds
+      and keeps_unvoided_returns(old state, state, round_id, old group, group) returns is_kept {
+    is_kept
+  }
+
+  claim if succeeds and keeps_places(old state, state, round_id, old group, group) returns is_kept {
+    is_kept
+  }
+
+  claim if (old state).is_up_to_date() { state.is_up_to_date() }
+
   village = group.members[at].village
+  key = (round_id, village.code, number)
+  voided = state.reports.get(key)?.report else panic("the caller has found the report")
+  state.void(key, void)
+  prove just_voided(old state, state, round_id, village.code).has(voided)
+
   remaining = state.unvoided(round_id, village.code)
   was_last_miss = voided is :missed and remaining.all(entry => entry.report is not :missed)
   if was_last_miss and group.is_replaced_sample(at) {
@@ -198,9 +223,12 @@ fn apply_void(
     group = group.with_place_back(at)
   }
 
-  group.restate(at, history.replay(village, remaining), today) catch refusal {
-    fail conflict(refusal)
+  left = history.replay(village, remaining)
+  if village.has_return() and not left.has_return() and voided is not :result(_) {
+    panic("a return rests on a result that hasn't been voided")
   }
+
+  group.restate(at, left, calendar.day_of(void.voided_at)) catch refusal { fail conflict(refusal) }
 }
 
 data VoidView { by: Text, at: Moment, reason: Text }

@@ -3,8 +3,38 @@ part of state
 
 // The village's reports that haven't been voided, in the order that they were filed.
 pub fn State.unvoided(self, round_id: Str, village: Code) -> List<history.Entry> {
-  keys = @reports.all().under((round_id, village)).keys().filter(key => not @voids.has(key))
-  keys.map(key => (@reports.get(key) else panic("the walk has just found it")).entry(key.2))
+  claim every entry in result {
+    key = (round_id, village, entry.number)
+    @voids.row(key) is none
+      and @reports.row(key) is some(filed)
+      and entry.report == filed.report
+      and entry.filed_on == calendar.day_of(filed.filed_at)
+  }
+
+  claim every key: (Text, Code, Int) {
+    if key.0 == round_id
+        and key.1 == village
+        and @reports.row(key) is not none
+        and @voids.row(key) is none {
+      any entry in result { entry.number == key.2 }
+    }
+  }
+
+  claim every at in 1..result.size { result[at - 1].number < result[at].number }
+
+  keys = @reports.all().under((round_id, village)).keys()
+  prove every key in keys { key.0 == round_id and key.1 == village }
+  prove every key in keys {
+    key == (round_id, village, key.2) and @reports.row(key) is not none
+  }
+
+  prove every at in 1..keys.size { keys[at - 1].2 < keys[at].2 }
+  left = keys.filter(key => not @voids.has(key))
+  prove every key in left {
+    key == (round_id, village, key.2) and @voids.row(key) is none
+  }
+
+  left.map(key => (@reports.get(key) else panic("the walk has just found it")).entry(key.2))
 }
 
 fn FiledReport.entry(self, number: Int) -> history.Entry {
@@ -13,28 +43,67 @@ fn FiledReport.entry(self, number: Int) -> history.Entry {
 
 // Whether a reserve that stands for this place has ever had a result, even one that's now voided.
 pub fn State.has_reserve_result(self, round_id: Str, group: Group, place: Size) -> Bool {
+  claim if not result {
+    every at, member in group.members {
+      if at >= group.holders.size and member.place == place {
+        every number: Int {
+          @reports.row((round_id, member.village.code, number))?.report is not some(:result(_))
+        }
+      }
+    }
+  }
+
   group.stand_ins(place).any(reserve => @has_had_result(round_id, reserve))
 }
 
 fn State.has_had_result(self, round_id: Str, village: Code) -> Bool {
+  claim result == any key: (Text, Code, Int) {
+    key.0 == round_id and key.1 == village and @reports.row(key)?.report is some(:result(_))
+  }
+
   @reports.all().under((round_id, village)).values().any(filed => filed.report is :result(_))
 }
 
 // The village's reports that this change has voided.
-fn just_voided(before: State, after: State, round_id: Str, village: Code) -> List<Report> {
-  keys =
-    after.voids.all().under((round_id, village)).keys().filter(key => not before.voids.has(key))
-  keys.filter_map(key => before.reports.get(key)?.report)
+pub fn just_voided(before: State, after: State, round_id: Str, village: Code) -> List<Report> {
+  claim every key: (Text, Code, Int) {
+    if key.0 == round_id and key.1 == village and newly_voided(before, after, key) is some(report) {
+      result.has(report)
+    }
+  }
+
+  claim every report in result {
+    any key: (Text, Code, Int) {
+      key.0 == round_id and key.1 == village and newly_voided(before, after, key) == report
+    }
+  }
+
+  keys = after.voids.all().under((round_id, village)).keys()
+  keys.filter_map(key => if before.voids.has(key) { none } else { before.reports.get(key)?.report })
+}
+
+spec fn newly_voided(before: State, after: State, key: (Text, Code, Int)) -> Report? {
+  if before.voids.row(key) is none and after.voids.row(key) is not none {
+    before.reports.row(key)?.report
+  } else {
+    none
+  }
 }
 
 // Whether this change voids a report about the village, and leaves it as its other reports give.
-fn changes_by_void(before: State, after: State, round_id: Str, from: Village, to: Village) -> Bool {
+pub fn changes_by_void(
+  before: State,
+  after: State,
+  round_id: Str,
+  from: Village,
+  to: Village,
+) -> Bool {
   not just_voided(before, after, round_id, from.code).is_empty()
     and to == history.replay(from, after.unvoided(round_id, from.code))
 }
 
 // Whether each return that counted still does, unless its village's last result was just voided.
-fn keeps_unvoided_returns(
+pub fn keeps_unvoided_returns(
   before: State,
   after: State,
   round_id: Str,
@@ -50,7 +119,13 @@ fn keeps_unvoided_returns(
 }
 
 // Whether places have passed only to reserves, apart from one that this change may give back.
-fn keeps_places(before: State, after: State, round_id: Str, earlier: Group, later: Group) -> Bool {
+pub fn keeps_places(
+  before: State,
+  after: State,
+  round_id: Str,
+  earlier: Group,
+  later: Group,
+) -> Bool {
   later.follows(earlier) or any place in 0..earlier.holders.size {
     may_go_back(before, after, round_id, earlier, place)
       and later.follows(earlier.with_place_back(place))
@@ -59,7 +134,8 @@ fn keeps_places(before: State, after: State, round_id: Str, earlier: Group, late
 
 fn may_go_back(before: State, after: State, round_id: Str, group: Group, place: Size) -> Bool {
   village = group.sampled(place).code
-  just_voided(before, after, round_id, village).has(:missed)
+  group.is_replaced_sample(place)
+    and just_voided(before, after, round_id, village).has(:missed)
     and after.unvoided(round_id, village).all(entry => entry.report is not :missed)
     and not after.has_reserve_result(round_id, group, place)
 }
