@@ -10,10 +10,15 @@ missed, one of the group's **reserves** takes the village's place. The round clo
 **edition**, which is final or provisional, and returns that come later add revisions. NOTES.md has
 the finer rules, and the owner's answers to the questions that the brief left open.
 
+A district's supervisor can **void** a mistaken report, in an open or a closed round. The village
+becomes what its listing and its remaining reports give. A void can't be undone, but the report can
+be filed again. Voiding a village's last `missed` report gives it its place back, and is refused once
+a reserve that stands for it has had a result.
+
 **Statisticians, check the plan before harvest.** Once a result has been filed for any village in a
-round, even one that doesn't count, none of its groups can be removed and none of its thresholds
-changed. You can still add groups and reserves, and change the window and the closing day, but a
-group that you add then is locked at once.
+round, even one that doesn't count or is later voided, none of its groups can be removed and none of
+its thresholds changed. You can still add groups and reserves, and change the window and the closing
+day, but a group that you add then is locked at once.
 
 A round keeps its district, crop and season, and is never reopened or annulled. The way to start
 again is a new round under another season code, such as `rabi-2027-b`.
@@ -26,7 +31,12 @@ again is a new round under another season code, such as `rabi-2027-b`.
 It listens on `HOST` and `PORT` (127.0.0.1:8080), and keeps its data in the folder `DATA` (data).
 If it's reached by a domain name, list that in `HOSTS`.
 
-This takes a small round from start to revision. It needs curl, jq and GNU date.
+**Upgrading from a build without voids.** Its reports can be voided too, but it kept no listings, so
+the acres and harvest date that a village has at the upgrade serve as its listing. Voiding an old
+report doesn't bring back a figure that it overwrote, so send a `sowing` or a `harvest_date` to put
+that right. Take a backup first, since the old build can't open the upgraded data.
+
+This takes a small round from start to revision, and voids a report. It needs curl, jq and GNU date.
 
 ```sh
 api() { curl -s -X "$2" "127.0.0.1:8080$3" -H "Authorization: Bearer $1" ${4:+--json "$4"}; echo; }
@@ -54,6 +64,10 @@ api "$sana" POST "$round/close"       # Edition 1 is provisional, with 60% cover
 api "$saima" POST "$round/villages/chak-31/reports" \
   '{"type":"result","harvest_on":"2026-12-20","kg_per_acre":30500}'
 api "$sana" GET "$round/editions"     # Edition 2 is final, at 29,000 kg an acre.
+
+api "$saima" POST "$round/villages/chak-31/reports/1/void" '{"reason":"Measured in another village"}'
+api "$saima" GET "$round/villages/chak-31/reports"  # Report 1 shows who voided it, when and why.
+api "$sana" GET "$round/editions/3"   # It's provisional again, at 28,000 kg an acre.
 ```
 
 ## Routes
@@ -73,9 +87,10 @@ Field staff and supervisors work in their own districts, and statisticians in al
 | `PATCH`, `DELETE /rounds/:id/groups/:code` | statistician | Changes `threshold_percent`, or removes a group that has no reports, until the round has a result |
 | `POST /rounds/:id/groups/:code/reserves` | statistician | Adds a reserve |
 | `POST /rounds/:id/villages/:code/reports` | field, supervisor | Files a report |
+| `POST /rounds/:id/villages/:code/reports/:number/void` | supervisor | Voids a report, for a `reason` of 1 to 200 characters, and returns the village |
 | `GET /rounds` †, `/rounds/:id` | all three | Shows rounds |
 | `GET /rounds/:id/villages`, `…/:code` | all three | Shows where returns stand. The list takes `?status=late` |
-| `GET /rounds/:id/villages/:code/reports` † | all three | Shows who reported what, and when |
+| `GET /rounds/:id/villages/:code/reports` † | all three | Shows who reported what, and when. Each report has its `number`, and `voided`, which is null or has `by`, `at` and `reason` |
 | `GET /rounds/:id/chase-list` | supervisor, statistician | Lists the returns owed in `items`, and the missed villages with no reserve in `needs_reserve` |
 | `GET /rounds/:id/estimate` | supervisor, statistician | Shows what an edition would say now |
 | `GET /rounds/:id/editions` †, `…/:number` | supervisor, statistician | Shows the editions, newest first |
@@ -94,18 +109,29 @@ A village's `standing` is `active`, `standby` or `replaced`. Its `status` is `gr
 `late`, `received`, `received_late`, `missed`, `not_sown` or `not_needed`. A refusal has an `error`
 code and a `message`. To retry a write safely, send it with an `idempotency-key` header.
 
+A void gets 409, and changes nothing, for the first of these that applies:
+- `already_voided`.
+- `report_needed`: a remaining report, whose number is in the message, would have been refused
+  without this one.
+- `reserve_returned`: the village would get its place back after a reserve there has had a result,
+  even a voided one, or would be left not sown while a reserve's result counts in its place.
+
 ## What's proved, and what isn't
 
 The proofs take the store's word that it keeps and finds rows correctly. They cover the calls that
 return, so they don't rule out a panic, which fails its request and saves nothing.
 
 Proved of the saved data, for every route and job, including any that's added later:
-- A place in the sample passes only from a village that was missed or not sown, and only to a
-  reserve of its own group that has never held one. A replaced village never gets its place back. A
-  group starts as it was listed, and can't be removed once it has a report.
-- A village changes only as a report filed in the same change says, and each report takes effect as
-  it's filed, with its real author and time.
-- A return that counts goes on counting, though its yield and its place's area can be corrected.
+- A place in the sample passes on only from a village that was missed or not sown, and only to a
+  reserve of its own group that's on standby, or has just been freed. A group starts as it was
+  listed, and can't be removed once it has a report.
+- A replaced village gets its place back only as its last `missed` report is voided, and never once
+  a reserve that stands for it has had a result.
+- A village changes only as a report filed in the same change says, or by a void that leaves it as
+  its listing and its unvoided reports give, in order and on their own days. Its listing never
+  changes. Each report and void takes effect as it's made, with its real author and time.
+- A return that counts goes on counting until its village's last result is voided, though its yield
+  and its place's area can be corrected. For a void, this rests on the checks below.
 - Beyond each village's first 10 reports, an account files at most 200 in a day.
 - Each edition has the true figures of every group that its round has, each once, and of no other:
   the planted and covered acres, the number of returns and the mean yields. These are stated from the
@@ -116,27 +142,30 @@ Proved of the saved data, for every route and job, including any that's added la
 - A closed round's latest edition has its current figures. Once a round has closed or its last day
   has ended, a return that counts creates a revision, and stays out of the first edition. That last
   proof starts from an empty store, so the rule is checked at every change too.
-- An edition or a filed report is never changed or removed. Only a closed round has editions.
+- An edition, a report or a void is never changed or removed. Only a closed round has editions.
 - Once a round has closed or its last day has ended, its schedule, its set of groups and their
   thresholds are fixed.
 - Once a result has been filed in a round, whether or not it counts, none of its groups is removed
   and none of its thresholds changes.
 - A round keeps its district, crop and season, and is never removed.
 - A round with no groups isn't closed before its last day has ended.
-- Only an admin appoints staff, only a statistician sets a window or a threshold, and only a
-  district's own staff file its reports.
+- Only an admin appoints staff, only a statistician sets a window or a threshold, only a
+  district's own staff file its reports, and only its supervisors void them.
 
 Proved of the functions that the routes call. That a route passes them the right values, and sends
 what they return, is only tested:
 - A village and a reserve that replaced it never both count. A place carries its sampled village's
   acres, and is counted once.
-- After a report or a new reserve, no place is vacant while a reserve could fill it. Which reserves
-  could, and the order in which they and the vacancies are taken, is only tested.
+- After a report, a void or a new reserve, no place is vacant while a reserve could fill it. Which
+  reserves could, and the order in which they and the vacancies are taken, is only tested.
 - A result with possible dates is accepted however late it is, unless the village is recorded as not
-  sown. It's recorded as it was sent, and nothing takes it away.
+  sown. It's recorded as it was sent, and no report takes it away.
 - A village is missed or not sown, or has a new harvest date, just when its reports say so.
+- After a void, each of the village's figures comes from its listing or from an unvoided report.
+  Filing a report gives the same village as working it out again with that report would.
 - The checks on a village's dates never shut out the truth: a sowing and a harvest with possible
-  dates pass them, in one order or the other.
+  dates pass them, in one order or the other. That's for a village that isn't recorded as sown after
+  its harvest. That no void leaves one so is only tested.
 - The current estimate has the true figures, as an edition does. A group's gap is the least area
   that would bring it to its threshold.
 - The chase list has one entry for each place with planted area whose holder's return is awaited,
@@ -154,15 +183,20 @@ what they return, is only tested:
 Checked at every change, which is refused if it fails:
 - A village is listed once in a round. The proofs are about places, so it's this that stops one
   village from holding two.
+- Voiding anything but a result leaves its village's return in place, and a reserve that goes back
+  on standby has no return. The proofs don't assume that a saved return has a report behind it.
 
 Only tested:
 - Each village's status and standing, both chase lists, the estimate, the editions and which reports
-  are refused, as the JSON gives them. These are compared with a plain model (src/model.tests) after
-  each of many generated reports, changes of plan, waits and crashes.
+  and voids are refused, as the JSON gives them. These are compared with a plain model
+  (src/model.tests) after each of many generated reports, voids, changes of plan, waits and crashes.
+- That a void does give a place back when it should, how reports and voids are listed, and the
+  listing that a village gets at the upgrade.
 - That days are Pakistan's, that the job closes a round on time, and the percentage that's shown.
 - That each route asks for the right permission, and that no reply tells someone outside a district
   of its rounds or reports.
-- That the daily limit refuses only the reports that are over it, which may include a result.
+- That the daily limit refuses only the reports that are over it, which may include a result, and
+  never a void.
 - Which refusal a change of plan or an early close gets, and that a locked round still takes new
   groups and reserves, a new schedule, and the value that a threshold already has.
 - That the rules which run at each change refuse a bad one, and let a fair one through.
