@@ -1,11 +1,11 @@
 # Notes
 
 ## Open questions
-- **Should a sowing from before the upgrade block a void that has nothing to do with it?** An old
-  village's listing is its figures at the upgrade, so a sowing that was fair when it was filed, and
-  was later corrected, can be after that harvest date. Read strictly, it would give `report_needed`
-  for the village's other reports, and two such sowings would block every void for good. So it's let
-  stand, unless the void would leave the village sown after its harvest date.
+- **Is `null` enough for `held_up_by` in an edition from before that field?** You asked for it in the
+  rounds that we already have, and their current estimates and new editions have it. But an edition
+  never changes (rule 3), so an old one can't take today's names. Nor can its own always be worked
+  out again, since nothing records when a reserve was added, or what was listed before the upgrade to
+  voids. So an old edition shows `null`, for "not recorded", or an empty list if no group had a gap.
 
 The owner's answers to earlier questions are under Settled, at the end.
 
@@ -29,6 +29,9 @@ The owner's answers to earlier questions are under Settled, at the end.
 14. Beyond each village's first 10 reports, an account files at most 200 in a day. Any more get 429.
 15. Once a round has a result, none of its groups is removed and none of its thresholds changes.
 16. A round stays with the district, crop and season that it was opened for, and never disappears.
+17. `held_up_by` names only villages whose returns would close some of a gap, and leaves none out for
+    one that would close less.
+18. A final estimate is held up by nobody.
 
 ## Other rules
 - Days are Pakistan's (UTC+5). A return is in time through the last day of its window, which is 0 to
@@ -53,6 +56,9 @@ The owner's answers to earlier questions are under Settled, at the end.
   are listed too, and returns from groups that have met their thresholds come last.
 - `needs_reserve` is also ordered by the gap that each entry would close. There a tie goes to the
   group's code, and then to the order in which the sample was listed.
+- An edition's `held_up_by` is fixed as it's issued, with each status as of that day. For a round that
+  closes by itself, that's the day after `closes_on`, or later if the server was down. The list isn't
+  one of the figures, so a change to it alone creates no revision.
 - Changing an open round's window marks all its returns afresh, including those already received.
 - Any report can be voided, in an open or a closed round. Its village becomes what its listing and
   its remaining reports give, each taken on the day that it was filed. Vacancies are then filled by
@@ -114,3 +120,5 @@ SPEC.md leaves these open, and the owner has settled them.
 - **Does a `not_sown` report need approval?** No, even where it makes a district final, since a
   supervisor can void it.
 - **What of a group that's entered by mistake after the first result?** It stays.
+- **Does a sowing from before the upgrade to voids block an unrelated void?** No, unless that void
+  would leave the village sown after its harvest date.
