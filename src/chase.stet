@@ -1,12 +1,18 @@
 // Which returns are still owed, and how much each would help.
+part holdups
+
+import time
+import ./calendar { Window }
 import ./code { Code }
 import ./coverage { area_of, Coverage, covered_in, planted_in }
 import ./group { Group }
-import ./village { Acres, Village }
+import ./village { Acres, Name, Status, Village }
 
 // A place with no return. `village` holds it, and `closes` is what a return would take off the
 // group's gap.
 pub data Missing { group: Code, place: Size, village: Village, acres: Acres, closes: Acres }
+
+pub fn Missing.holds_up_estimate(self) -> Bool { @closes > 0 }
 
 fn missing(coverage: Coverage, group: Group, place: Size) -> Missing {
   claim result.group == coverage.group and result.place == place

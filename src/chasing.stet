@@ -35,7 +35,7 @@ fn entry(missing: Missing, window: Window, today: time.Date) -> Entry {
     due_on: village.due_on(window),
     acres,
     closes_gap_acres: closes,
-    holds_up_estimate: closes > 0,
+    holds_up_estimate: missing.holds_up_estimate(),
   }
 }
 

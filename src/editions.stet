@@ -99,7 +99,9 @@ fn issue_if_changed(edit state: State, round_id: Str, revised_for: Code?, now: M
   estimate = state.estimate(round_id)
   if state.latest_edition(round_id)?.estimate == estimate { return }
   number = state.editions.count_under(round_id) + 1
-  state.editions.insert((round_id, number), Edition { issued_at: now, revised_for, estimate })
+  held_up_by = state.holdups(round_id, now)
+  edition = Edition { issued_at: now, revised_for, estimate, held_up_by }
+  state.editions.insert((round_id, number), edition)
 }
 
 // The edition that was current can't be once a group has a different number of returns.

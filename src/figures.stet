@@ -4,13 +4,14 @@ import json { Json }
 import server/http { Request, SignedIn }
 import server/verbs { Verbs }
 import ./access
+import ./chase { Holdup }
 import ./code { Code }
 import ./coverage { Coverage }
 import ./estimate { Estimate, Grade }
 import ./group { Percent }
 import ./paging { Page }
 import ./state { database, Edition }
-import ./village { Acres, KgPerAcre }
+import ./village { Acres, KgPerAcre, Status }
 
 pub fn add_routes(edit router: http.Router<Text>) {
   router.read("GET /rounds/:id/estimate", show_estimate)
@@ -44,12 +45,26 @@ fn coverage_view(coverage: Coverage) -> CoverageView {
   }
 }
 
-data EstimateView { grade: Grade, kg_per_acre: KgPerAcre?, groups: List<CoverageView> }
+data HoldupView { village: Code, name: Text, status: Status, closes_gap_acres: Acres }
+
+fn holdup_view(holdup: Holdup) -> HoldupView {
+  Holdup { village, name, status, closes } = holdup
+  HoldupView { village, name, status, closes_gap_acres: closes }
+}
+
+data EstimateView {
+  grade: Grade,
+  held_up_by: List<HoldupView>?,
+  kg_per_acre: KgPerAcre?,
+  groups: List<CoverageView>,
+}
+
 EstimateView is Json { writes_null = true }
 
-fn estimate_view(estimate: Estimate) -> EstimateView {
+fn estimate_view(estimate: Estimate, held_up_by: List<Holdup>?) -> EstimateView {
   EstimateView {
     grade: estimate.grade,
+    held_up_by: held_up_by.map(holdups => holdups.map(holdup_view)),
     kg_per_acre: estimate.kg_per_acre,
     groups: estimate.groups.map(coverage_view),
   }
@@ -59,15 +74,16 @@ data EditionView { number: Int, issued_at: Moment, revised_for: Code?, estimate:
 EditionView is Json { writes_null = true }
 
 fn edition_view(number: Int, edition: Edition) -> EditionView {
-  Edition { issued_at, revised_for, estimate } = edition
-  EditionView { number, issued_at, revised_for, estimate: estimate_view(estimate) }
+  Edition { issued_at, revised_for, estimate, held_up_by } = edition
+  EditionView { number, issued_at, revised_for, estimate: estimate_view(estimate, held_up_by) }
 }
 
 // What an edition would say if it were issued now.
 fn show_estimate(caller: SignedIn<Text>, request: Request, id: Str) -> EstimateView {
+  now = Clock.now()
   database.read(request, state => {
     _ = access.round(state, caller.id, id, :see_figures)
-    estimate_view(state.estimate(id))
+    estimate_view(state.estimate(id), state.holdups(id, now))
   })
 }
 

@@ -5,6 +5,7 @@ import time
 import server/saved_state { Tx }
 import server/store
 import ./calendar { Date, Window }
+import ./chase { Holdup }
 import ./code { Code }
 import ./coverage { Coverage }
 import ./estimate { Estimate }
@@ -56,7 +57,14 @@ pub type Reason = Text
 pub data Void { reason: Reason, voided_by: Text, voided_at: Moment }
 
 // `revised_for` is the village whose news led to a revision. A first edition has none.
-pub data Edition { issued_at: Moment, revised_for: Code? = none, estimate: Estimate }
+// `held_up_by` is kept apart from `estimate`, since a change to it alone creates no revision. It's
+// none in an edition from before it was recorded.
+pub data Edition {
+  issued_at: Moment,
+  revised_for: Code? = none,
+  estimate: Estimate,
+  held_up_by: List<Holdup>? = none,
+}
 
 pub type State {
   pub postings: store.Table<Text, Posting> = store.Table(),  // by member id
@@ -98,6 +106,11 @@ pub fn State.estimate(self, round_id: Str) -> Estimate {
   claim @has_figures(round_id, result)
 
   Estimate(@groups_of(round_id).map(((code, group)) => Coverage(code, group)))
+}
+
+pub fn State.holdups(self, round_id: Str, now: Moment) -> List<Holdup> {
+  round = @rounds.get(round_id) else panic("the caller has found the round")
+  chase.holdups(@groups_of(round_id), round.window_days, calendar.day_of(now))
 }
 
 pub fn State.file(edit self, round_id: Str, village: Code, report: FiledReport) {
