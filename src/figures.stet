@@ -74,8 +74,15 @@ data EditionView { number: Int, issued_at: Moment, revised_for: Code?, estimate:
 EditionView is Json { writes_null = true }
 
 fn edition_view(number: Int, edition: Edition) -> EditionView {
-  Edition { issued_at, revised_for, estimate, held_up_by } = edition
-  EditionView { number, issued_at, revised_for, estimate: estimate_view(estimate, held_up_by) }
+  estimate = estimate_view(edition.estimate, holdups_of(edition))
+  EditionView { number, issued_at: edition.issued_at, revised_for: edition.revised_for, estimate }
+}
+
+// An edition that recorded no list can't take today's, since it would then change. But with no gap,
+// its own figures say that it waited for nobody.
+fn holdups_of(edition: Edition) -> List<Holdup>? {
+  if edition.held_up_by is some(recorded) { return recorded }
+  if edition.estimate.groups.all(group => group.gap() == 0) { List<Holdup>() } else { none }
 }
 
 // What an edition would say if it were issued now.

@@ -1,7 +1,10 @@
 // An estimate names the villages that hold it up.
+import bytes
 import json
 import server/scenarios { Reply, day, kill, start, wait }
+import server/store
 import ./bureau { District, appoint, group_of, harvested, missed, with_server }
+import ./samples { canal_group, measured }
 
 with scenarios
 
@@ -183,4 +186,25 @@ test "new names and statuses alone neither change an edition nor create a revisi
     expect current(okara) == "provisional [r late 600, b growing 400, s due 250, d due 200]"
     expect get(okara, "editions").body == issued
   })
+}
+
+// An edition as it was saved before it had `held_up_by`.
+data OldEdition { issued_at: Moment, revised_for: Code? = none, estimate: Estimate }
+OldEdition is store.Row
+
+fn shown_from_old_edition(groups: [Coverage]) -> Text {
+  var row = List<u8>()
+  bytes.write_row(OldEdition { issued_at: Moment.epoch(), estimate: Estimate(groups) }, edit row)
+  json.encode(edition_view(1, bytes.read_row<Edition>(row) else panic("it can't be read")))
+}
+
+test "an edition from before the list was recorded shows null, unless it had no gap" {
+  var canal = canal_group()
+  samples.send(edit canal, "a", measured(900))
+  short = Coverage("barani", canal)
+  samples.send(edit canal, "b", measured(900))
+  met = Coverage("canal", canal)
+  expect shown_from_old_edition([short, met]).contains(`"grade":"provisional","held_up_by":null`)
+  expect shown_from_old_edition([met]).contains(`"grade":"final","held_up_by":[]`)
+  expect shown_from_old_edition([]).contains(`"grade":"provisional","held_up_by":[]`)
 }
