@@ -114,12 +114,13 @@ fn Trial.take_action(edit self, action: Action) {
     }
     :close => if @plans(sana.post("{round}/close", "")) { @model.issue(none) }
     :wait(days) => {
-      wait(day * days, jumps: 2)
+      // An edition's statuses go by the day of its issue, so the clock mustn't jump over that day.
+      until_close = @model.last_day + 1 - today
+      if 0 < until_close < days { @pass_days(until_close) }
+      @pass_days(today + days - @model.today)
       @okara.field = log_in(@okara.field.name)
       @okara.supervisor = log_in(@okara.supervisor.name)
       @okara.statistician = log_in(sana.name)
-      @model.today += days
-      if @model.today > @model.last_day and not @model.is_closed() { @model.issue(none) }
     }
     :crash => {
       kill()
@@ -128,6 +129,12 @@ fn Trial.take_action(edit self, action: Action) {
   }
 
   @expect_agreement()
+}
+
+fn Trial.pass_days(edit self, days: Int) {
+  wait(day * days, jumps: 2)
+  @model.today += days
+  if @model.today > @model.last_day and not @model.is_closed() { @model.issue(none) }
 }
 
 fn Trial.set_threshold(edit self, zone: Zone, threshold: Int) {

@@ -3,7 +3,7 @@ import bytes
 import json
 import server/scenarios { Reply, day, kill, start, wait }
 import server/store
-import ./bureau { District, appoint, group_of, harvested, missed, with_server }
+import ./bureau { District, appoint, group_of, harvested, missed, set_up, with_server }
 import ./samples { canal_group, measured }
 
 with scenarios
@@ -207,4 +207,19 @@ test "an edition from before the list was recorded shows null, unless it had no 
   expect shown_from_old_edition([short, met]).contains(`"grade":"provisional","held_up_by":null`)
   expect shown_from_old_edition([met]).contains(`"grade":"final","held_up_by":[]`)
   expect shown_from_old_edition([]).contains(`"grade":"provisional","held_up_by":[]`)
+}
+
+test "a round that closes late, after an outage, gives each status as of the day of its edition" {
+  with_server(() => {
+    okara = set_up("okara")
+    send(okara, ["a"], `{"type":"harvest_date","harvest_on":"2027-03-09"}`)
+    send(okara, ["b"], `{"type":"harvest_date","harvest_on":"2027-03-10"}`)
+    send(okara, ["x"], harvested(900))
+    kill()
+    wait(day * 11 + 11h)  // It's then 13 March in Pakistan, and still 12 March in UTC.
+    start([])
+    wait(1m)
+    expect edition(okara, 1) == "provisional [a late 500, b due 300, c late 200]"
+    expect current(okara) == edition(okara, 1)
+  })
 }

@@ -174,7 +174,7 @@ pub fn Model.settle(edit self, village: Text) {
     @rows[at].is_replaced = true
   }
 
-  if @is_closed() and @editions[0].estimate != @estimate() { @issue(village) }
+  if @is_closed() and @editions[0].estimate.figures() != @estimate().figures() { @issue(village) }
 }
 
 pub fn Model.issue(edit self, revised_for: Text?) {
@@ -194,8 +194,18 @@ pub data GroupFigures {
   kg_per_acre: Figure?,
 }
 
-pub data Estimate { grade: Text, kg_per_acre: Figure?, groups: List<GroupFigures> }
+pub data Holdup { village: Text, status: Text, closes_gap_acres: Figure }
+
+pub data Estimate {
+  grade: Text,
+  held_up_by: List<Holdup>,
+  kg_per_acre: Figure?,
+  groups: List<GroupFigures>,
+}
+
 pub Estimate is Json
+
+fn Estimate.figures(self) -> Estimate { Estimate { ..self, held_up_by: [] } }
 
 pub data Edition { number: Int, revised_for: Text?, estimate: Estimate }
 pub Edition is Json
@@ -229,6 +239,7 @@ pub fn Model.estimate(self) -> Estimate {
   yields = groups.filter_map(it => it.kg_per_acre.map(kg => (it.planted_acres.units, kg.units)))
   Estimate {
     grade: if is_final { "final" } else { "provisional" },
+    held_up_by: @holdups(),
     kg_per_acre: mean(yields),
     groups,
   }
@@ -334,4 +345,18 @@ pub fn Model.chase_list(self) -> ChaseList {
     items: owed.map(row => @chase_entry(row)),
     needs_reserve: vacant.map(row => @chase_entry(row)),
   }
+}
+
+// Takes the first of the largest entries that are left, five times.
+fn Model.holdups(self) -> List<Holdup> {
+  ChaseList { items, needs_reserve } = @chase_list()
+  var left = (items + needs_reserve).filter(it => it.holds_up_estimate), named = List<Holdup>()
+  for _ in 0..5 {
+    most = left.map(it => it.closes_gap_acres).max() else break
+    ChaseEntry { village, status, closes_gap_acres, .. } =
+      left.remove(left.find_where(it => it.closes_gap_acres == most) else panic("one has the most"))
+    named.push(Holdup { village, status, closes_gap_acres })
+  }
+
+  named
 }
