@@ -10,11 +10,12 @@ import ./village { Acres, Name, Status, Village }
 
 // A place with no return. `village` holds it, and `closes` is what a return would take off the
 // group's gap.
-pub data Missing { group: Code, place: Size, village: Village, acres: Acres, closes: Acres }
+pub data Missing { group: Code, place: Size, village: read Village, acres: Acres, closes: Acres }
 
 pub fn Missing.holds_up_estimate(self) -> Bool { @closes > 0 }
 
 fn missing(coverage: Coverage, group: Group, place: Size) -> Missing {
+  from group
   claim result.group == coverage.group and result.place == place
   claim if coverage.describes(group) { result.describes(group) }
 

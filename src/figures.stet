@@ -94,6 +94,9 @@ fn show_estimate(caller: SignedIn<Text>, request: Request, id: Str) -> EstimateV
   })
 }
 
+// This has room for 200 of the largest editions, which take about 11 KB each.
+const max_page_bytes = 4 << 20
+
 // The newest comes first.
 fn list_editions(
   caller: SignedIn<Text>,
@@ -104,8 +107,12 @@ fn list_editions(
   database.read(request, state => {
     _ = access.round(state, caller.id, id, :see_figures)
     rows = state.editions.all().under(id).reversed()
-    page =
-      rows.page(wanted.from, wanted.limit, ((_, number), edition) => edition_view(number, edition))
+    page = rows.page(
+      wanted.from,
+      wanted.limit,
+      ((_, number), edition) => edition_view(number, edition),
+      max_bytes: max_page_bytes,
+    )
     Page { items: page.items, next: page.next }
   })
 }

@@ -17,7 +17,7 @@ pub fn holdups(groups: [(Code, Group)], window: Window, today: time.Date) -> Lis
 
 fn most_needed(groups: [(Code, Group)]) -> List<Missing> {
   // The sort is stable, so in a tie a return comes before a vacancy, and each list keeps its order.
-  (list(groups) + vacancies(groups))
+  (list(groups).first_items(max_holdups) + vacancies(groups).first_items(max_holdups))
     .filter(entry => entry.holds_up_estimate())
     .sorted_by(entry => -entry.closes.units)
     .first_items(max_holdups)

@@ -82,6 +82,12 @@ fn check_count(what: Literal, list: json.Doc, expected: Int) {
   if count != expected { panic("there are {count} {what}, and not {expected}") }
 }
 
+// Every village ties, so the five are the first group's next few.
+fn check_holdups(estimate: json.Node, first: Int) {
+  named = estimate.at("held_up_by").items().map(entry => entry.at("village").text())
+  if named != List.filled_by(5, at => code_of(0, first + at)) { panic("the holdups are wrong") }
+}
+
 fn main() {
   var server = start()
   sana = appoint("sana", `{"role":"statistician"}`)
@@ -118,9 +124,10 @@ fn main() {
   check_count("editions", get(saima, "/rounds/{id}/editions?limit=200"), group_count * 2 + 1)
   check_count("villages", get(saima, "/rounds/{id}/villages"), group_count * half_group * 2)
   check_count("returns owed", get(saima, "/rounds/{id}/chase-list"), group_count * (half_group - 2))
-  if get(saima, "/rounds/{id}/estimate").at("kg_per_acre").float() != 1_000_000.0 {
-    panic("the estimate is wrong")
-  }
+  estimate = get(saima, "/rounds/{id}/estimate")
+  if estimate.at("kg_per_acre").float() != 1_000_000.0 { panic("the estimate is wrong") }
+  check_holdups(estimate.root(), first: 2)
+  check_holdups(get(saima, "/rounds/{id}/editions/1").at("estimate"), first: 0)
 
   // On Windows, :term is a kill.
   stopped = exec.stop(server, :term, 10s)
