@@ -30,15 +30,58 @@ pub proof fn final_means_every_saved_group(
   }
 }
 
+// Whether these villages hold up the round's saved groups, and none that matters more is left out.
+pub spec fn State.has_holdups(self, round_id: Str, named: [Holdup], now: Moment) -> Bool {
+  @rounds.row(round_id) is some(round)
+    and are_held_up_by(@groups, round_id, named, round.window_days, now)
+}
+
+spec fn are_held_up_by(
+  groups: store.Table<(Text, Code), Group, store.InMemory, GroupIndexes>,
+  round_id: Str,
+  named: [Holdup],
+  window: Window,
+  now: Moment,
+) -> Bool {
+  opaque
+
+  (every holdup in named {
+    any code: Code {
+      groups.row((round_id, code)) is some(group)
+        and holdup.holds_up(group, window, calendar.day_of(now))
+    }
+  })
+    and every code: Code {
+      if groups.row((round_id, code)) is some(group) { chase.overlooks_none(named, group) }
+    }
+}
+
+pub proof fn nobody_holds_up_a_final_estimate(
+  state: State,
+  round_id: Str,
+  estimate: Estimate,
+  named: [Holdup],
+  now: Moment,
+) {
+  require state.has_figures(round_id, estimate), state.has_holdups(round_id, named, now)
+  claim if estimate.grade is :final { named.is_empty() }
+}
+
+spec fn State.bears_out(self, round_id: Str, edition: Edition) -> Bool {
+  @has_figures(round_id, edition.estimate)
+    and edition.held_up_by is some(named)
+    and @has_holdups(round_id, named, edition.issued_at)
+}
+
 // A first edition has the figures from before the change that closed its round, so it leaves out
 // any late news in that change. A revision has those from after its change.
-spec fn issues_true_figures(before: State, after: State) -> Bool {
+pub spec fn issues_true_figures(before: State, after: State) -> Bool {
   every key: (Text, Int) {
     if before.editions.row(key) is none and after.editions.row(key) is some(edition) {
       if edition.revised_for is none {
-        before.has_figures(key.0, edition.estimate)
+        before.bears_out(key.0, edition)
       } else {
-        after.has_figures(key.0, edition.estimate)
+        after.bears_out(key.0, edition)
       }
     }
   }
@@ -47,6 +90,11 @@ spec fn issues_true_figures(before: State, after: State) -> Bool {
 pub fn State.needs_edition(self, round_id: Str) -> Bool {
   @rounds.get(round_id)?.is_closed == true
     and @latest_edition(round_id)?.estimate != @estimate(round_id)
+}
+
+pub fn keeps_editions_current(before: State, after: State) -> Bool {
+  after.rounds.all_changes(before.rounds, (id, _, _) => not after.needs_edition(id))
+    and after.groups.all_changes(before.groups, ((id, _), _, _) => not after.needs_edition(id))
 }
 
 fn gains_return(before: Group?, after: Group?) -> Bool {

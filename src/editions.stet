@@ -4,7 +4,7 @@ import ./calendar
 import ./code { Code }
 import ./coverage
 import ./group { Group }
-import ./state { Edition, Round, State }
+import ./state { Edition, issues_true_figures, Round, State }
 
 fn is_past_last_day(round: Round, now: Moment) -> Bool { now >= calendar.end_of(round.closes_on) }
 
@@ -52,6 +52,7 @@ pub fn save_group(
     and state.groups.row((round_id, code)) == group
   claim if state.rounds.row(round_id)?.is_closed == true { not state.needs_edition(round_id) }
   claim if (old state).is_up_to_date() { state.is_up_to_date() }
+  claim issues_true_figures(old state, state)
 
   // Any new edition comes after the earlier ones of a closed round.
   claim every key: (Text, Int) {

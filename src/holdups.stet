@@ -7,6 +7,14 @@ const max_holdups = 5  // They go in a footnote.
 pub data Holdup { village: Code, name: Name, status: Status, closes: Acres }
 
 pub fn holdups(groups: [(Code, Group)], window: Window, today: time.Date) -> List<Holdup> {
+  claim every holdup in result {
+    any (_, group) in groups { holdup.holds_up(group, window, today) }
+  }
+
+  claim every (_, group) in groups { overlooks_none(result, group) }
+  claim result.size <= 5
+  claim every at in 1..result.size { result[at - 1].closes >= result[at].closes }
+
   most_needed(groups).map(entry => Holdup {
     village: entry.village.code,
     name: entry.village.name,
@@ -16,9 +24,127 @@ pub fn holdups(groups: [(Code, Group)], window: Window, today: time.Date) -> Lis
 }
 
 fn most_needed(groups: [(Code, Group)]) -> List<Missing> {
+  claim result.size <= 5 and is_descending(result)
+  claim every entry in result {
+    entry.closes > 0
+      and any (_, group) in groups { lacks_return(group, entry.place) and entry.describes(group) }
+  }
+
+  claim every (_, group) in groups {
+    every place in 0..group.holders.size {
+      if lacks_return(group, place) and would_close(group, place) > 0 {
+        is_full_from(result, would_close(group, place))
+          or any entry in result { entry.place == place and entry.describes(group) }
+      }
+    }
+  }
+
+  claim if groups.all_distinct(it => it.0) { has_no_repeats(result) }
+
+  first_few(both_lists(groups))
+}
+
+fn both_lists(groups: [(Code, Group)]) -> List<Missing> {
+  claim is_descending(result)
+  claim lists_both(result, groups)
+
   // The sort is stable, so in a tie a return comes before a vacancy, and each list keeps its order.
-  (list(groups).first_items(max_holdups) + vacancies(groups).first_items(max_holdups))
-    .filter(entry => entry.holds_up_estimate())
-    .sorted_by(entry => -entry.closes.units)
-    .first_items(max_holdups)
+  var both = list(groups)
+  vacant = vacancies(groups)
+  spec (first, second) = (both, vacant)
+  both.append(vacant)
+  both.sort_by(entry => -entry.closes.units)
+  proof merging_lists_both(both, first, second, groups)
+  both
+}
+
+fn first_few(take entries: List<Missing>) -> List<Missing> {
+  proved require is_descending(entries)
+  claim result.size <= 5 and is_descending(result)
+  claim every entry in result { entry.closes > 0 and (old entries).has(entry) }
+  claim if has_no_repeats(old entries) { has_no_repeats(result) }
+  claim every entry in old entries {
+    if entry.closes > 0 {
+      result.has(entry) or is_full_from(result, entry.closes.units)
+    }
+  }
+
+  entries.truncate(max_holdups)
+  entries.into_filtered(entry => entry.holds_up_estimate())
+}
+
+// ## What the claims mean
+
+spec fn is_descending(entries: [Missing]) -> Bool {
+  every at in 1..entries.size { entries[at - 1].closes >= entries[at].closes }
+}
+
+spec fn has_no_repeats(entries: [Missing]) -> Bool {
+  entries.all_distinct(entry => (entry.group, entry.place))
+}
+
+// Whether there's no room for an entry that would close this much.
+spec fn is_full_from(entries: [Missing], closes: Int) -> Bool {
+  entries.size == 5 and every entry in entries { entry.closes.units >= closes }
+}
+
+spec fn lacks_return(group: Group, place: Int) -> Bool {
+  needs(group, place, :a_return) or needs(group, place, :a_reserve)
+}
+
+// Whether there's one true entry for each place that lacks a return, and no other entry.
+spec fn lists_both(entries: [Missing], groups: [(Code, Group)]) -> Bool {
+  (every (_, group) in groups {
+    every place in 0..group.holders.size {
+      if lacks_return(group, place) {
+        any entry in entries { entry.place == place and entry.describes(group) }
+      }
+    }
+  })
+    and (every entry in entries {
+      any (_, group) in groups { lacks_return(group, entry.place) and entry.describes(group) }
+    })
+    and if groups.all_distinct(it => it.0) { has_no_repeats(entries) }
+}
+
+proof fn merging_lists_both(
+  both: [Missing],
+  owed: [Missing],
+  vacant: [Missing],
+  groups: [(Code, Group)],
+) {
+  require lists_just(owed, groups, :a_return), lists_just(vacant, groups, :a_reserve)
+  require is_permutation(both, owed + vacant)
+  claim lists_both(both, groups)
+
+  prove lists_both(owed + vacant, groups)
+}
+
+spec fn would_close(group: Group, place: Int) -> Int {
+  gap_with(group, covered_in(group)) - gap_with(group, covered_in(group) + area_of(group, place))
+}
+
+// Whether this is a true entry for a village whose return would close some of the group's gap.
+pub spec fn Holdup.holds_up(self, group: Group, window: Window, today: time.Date) -> Bool {
+  @closes > 0 and any place in 0..group.holders.size {
+    lacks_return(group, place)
+      and @closes.units == would_close(group, place)
+      and holder_of(group, place) is some(village)
+      and @village == village.code
+      and @name == village.name
+      and (@status is :late)
+        == (village.outcome is :awaited and time.days_between(village.harvest_on, today) > window)
+  }
+}
+
+// Whether each village whose return would close some of the group's gap is named, unless there are
+// five entries that would each close as much.
+pub spec fn overlooks_none(named: [Holdup], group: Group) -> Bool {
+  every place in 0..group.holders.size {
+    if lacks_return(group, place) and would_close(group, place) > 0 {
+      (any holdup in named { holder_of(group, place)?.code == holdup.village })
+        or named.size == 5
+          and every holdup in named { holdup.closes.units >= would_close(group, place) }
+    }
+  }
 }

@@ -109,6 +109,8 @@ pub fn State.estimate(self, round_id: Str) -> Estimate {
 }
 
 pub fn State.holdups(self, round_id: Str, now: Moment) -> List<Holdup> {
+  claim @has_holdups(round_id, result, now)
+
   round = @rounds.get(round_id) else panic("the caller has found the round")
   chase.holdups(@groups_of(round_id), round.window_days, calendar.day_of(now))
 }
@@ -310,15 +312,7 @@ pub State is saved_state.Stored {
     kept_applied = tx.keeps_rule("a report takes effect as it's filed", are_applied)
     proved require kept_applied
 
-    voids_apply = voids.all_changes(before.voids, ((id, code, number), _, later) => {
-      later is some(void)
-        and void.voided_by == tx.user_id
-        and void.voided_at == tx.now
-        and before.reports.has((id, code, number))
-        and village_change(before, after, id, code) is some((was, village))
-        and changes_by_void(before, after, id, was, to: village)
-    })
-
+    voids_apply = voids_take_effect(before, after, tx.user_id, tx.now)
     kept_voids_apply = tx.keeps_rule("a void takes effect as it's made", voids_apply)
     proved require kept_voids_apply
 
@@ -330,8 +324,7 @@ pub State is saved_state.Stored {
     kept_limit = tx.keeps_rule("an account files only so many extra reports a day", are_limited)
     proved require kept_limit
 
-    is_current = rounds.all_changes(before.rounds, (id, _, _) => not after.needs_edition(id))
-      and groups.all_changes(before.groups, ((id, _), _, _) => not after.needs_edition(id))
+    is_current = keeps_editions_current(before, after)
     kept_current =
       tx.keeps_rule("a closed round's latest edition has its current figures", is_current)
     proved require kept_current

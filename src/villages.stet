@@ -12,8 +12,8 @@ import ./group { Group, Standing }
 import ./history
 import ./paging { Page }
 import ./state {
-  changes_by_void, database, FiledReport, just_voided, keeps_places, keeps_unvoided_returns,
-  one_report_explains, Reason, State, Void,
+  changes_by_void, database, FiledReport, issues_true_figures, just_voided, keeps_editions_current,
+  keeps_places, keeps_unvoided_returns, one_report_explains, Reason, State, Void, voids_take_effect,
 }
 import ./village { Acres, KgPerAcre, Refusal, Report, Status, Village }
 
@@ -151,13 +151,34 @@ fn void_report(
   database.write(request, caller, (state, tx) => {
     today = calendar.day_of(tx.now)
     round = access.round(state, tx.user_id, id, :void)
-    var (group_code, group, at) = find(state, id, code)
-    check_voidable(state, id, group.members[at].village, number)
     void = Void { reason: new.reason, voided_by: tx.user_id, voided_at: tx.now }
-    apply_void(edit state, id, edit group, at, number, void)
-    editions.save_group(edit state, id, group_code, group, village: code, now: tx.now)
+    (group_code, group, at) = save_void(edit state, id, code, number, void)
     http.json_of(200, view(group_code, group, at, round.window_days, today))
   })
+}
+
+// Voids a report, and returns what `find` then would.
+fn save_void(
+  edit state: State,
+  round_id: Str,
+  code: Code,
+  number: Int,
+  void: Void,
+) -> (Code, Group, Size) {
+  // These are three of `State.rules`, whose proofs are too long to find there.
+  claim if succeeds
+      and voids_take_effect(old state, state, void.voided_by, void.voided_at) returns is_kept {
+    is_kept
+  }
+
+  claim if succeeds and keeps_editions_current(old state, state) returns is_kept { is_kept }
+  claim if succeeds { issues_true_figures(old state, state) }
+
+  var (group_code, group, at) = find(state, round_id, code)
+  check_voidable(state, round_id, group.members[at].village, number)
+  apply_void(edit state, round_id, edit group, at, number, void)
+  editions.save_group(edit state, round_id, group_code, group, village: code, now: void.voided_at)
+  (group_code, group, at)
 }
 
 fn check_voidable(state: State, round_id: Str, village: Village, number: Int) {

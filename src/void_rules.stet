@@ -102,6 +102,18 @@ pub fn changes_by_void(
     and to == history.replay(from, after.unvoided(round_id, from.code))
 }
 
+// Whether each void in this change has its real author and time, and is applied to its village.
+pub fn voids_take_effect(before: State, after: State, user_id: Str, now: Moment) -> Bool {
+  after.voids.all_changes(before.voids, ((id, code, number), _, later) => {
+    later is some(void)
+      and void.voided_by == user_id
+      and void.voided_at == now
+      and before.reports.has((id, code, number))
+      and village_change(before, after, id, code) is some((was, village))
+      and changes_by_void(before, after, id, was, to: village)
+  })
+}
+
 // Whether each return that counted still does, unless its village's last result was just voided.
 pub fn keeps_unvoided_returns(
   before: State,
