@@ -36,6 +36,11 @@ the acres and harvest date that a village has at the upgrade serve as its listin
 report doesn't bring back a figure that it overwrote, so send a `sowing` or a `harvest_date` to put
 that right. Take a backup first, since the old build can't open the upgraded data.
 
+**Upgrading from a build without `held_up_by`.** Existing rounds have it in their current estimates
+and in each new edition. An edition that was already issued recorded no list, so it shows `null`, or
+an empty list if no group had a gap. Take a backup first, since the old build can't open the data
+once a new edition has been issued.
+
 This takes a small round from start to revision, and voids a report. It needs curl, jq and GNU date.
 
 ```sh
@@ -61,6 +66,7 @@ api "$saima" GET "$round/chase-list"  # Both are late, and chak-12 would close m
 api "$saima" POST "$round/villages/chak-12/reports" \
   '{"type":"result","harvest_on":"2026-12-10","kg_per_acre":28000}'
 api "$sana" POST "$round/close"       # Edition 1 is provisional, with 60% covered.
+api "$sana" GET "$round/estimate"     # It's held up by chak-31, which would close 200 acres.
 api "$saima" POST "$round/villages/chak-31/reports" \
   '{"type":"result","harvest_on":"2026-12-20","kg_per_acre":30500}'
 api "$sana" GET "$round/editions"     # Edition 2 is final, at 29,000 kg an acre.
@@ -109,6 +115,15 @@ A village's `standing` is `active`, `standby` or `replaced`. Its `status` is `gr
 `late`, `received`, `received_late`, `missed`, `not_sown` or `not_needed`. A refusal has an `error`
 code and a `message`. To retry a write safely, send it with an `idempotency-key` header.
 
+An estimate's `held_up_by` names up to five villages that it's waiting for:
+
+    {"village":"chak-31","name":"Chak 31","status":"late","closes_gap_acres":200.00}
+
+They're the entries of the chase list's `items` and `needs_reserve` whose `holds_up_estimate` is true,
+with the largest `closes_gap_acres` first. In a tie `items` comes first, and each list keeps its own
+order. The list is empty if the estimate is final, or has nobody to wait for. An edition keeps the
+names and statuses that it was issued with, so see the current estimate for today's.
+
 A void gets 409, and changes nothing, for the first of these that applies:
 - `already_voided`.
 - `report_needed`: a remaining report, whose number is in the message, would have been refused
@@ -139,6 +154,9 @@ Proved of the saved data, for every route and job, including any that's added la
   is in none of them.
 - An edition is final exactly when each of those groups meets its threshold, and some area has a
   return.
+- Each new edition's `held_up_by` names only villages whose returns would then have closed some of a
+  gap, with the true acres. Any other such village is left out only for five entries that would each
+  close at least as much. A final edition names nobody.
 - A closed round's latest edition has its current figures. Once a round has closed or its last day
   has ended, a return that counts creates a revision, and stays out of the first edition. That last
   proof starts from an empty store, so the rule is checked at every change too.
@@ -174,6 +192,9 @@ what they return, is only tested:
 - Each entry of either list says how much smaller its group's gap would be with that return, and
   the most comes first. On the chase list, a tie goes to the earlier harvest. Other ties are only
   tested.
+- The current estimate's `held_up_by` is true in the same way as an edition's, and is empty if it's
+  final. It has at most five entries and no place twice, and the one that closes most comes first.
+  Its ties, and its statuses other than `late`, are only tested.
 - A village is marked `late` exactly when it owes a return and its window has run out. Lateness and
   closing agree on when a day ends.
 - The check that gives `results_filed` refuses just when that round has a filed result.
@@ -192,6 +213,8 @@ Only tested:
   (src/model.tests) after each of many generated reports, voids, changes of plan, waits and crashes.
 - That a void does give a place back when it should, how reports and voids are listed, and the
   listing that a village gets at the upgrade.
+- What an edition from before `held_up_by` shows, and that a change to that list alone creates no
+  revision.
 - That days are Pakistan's, that the job closes a round on time, and the percentage that's shown.
 - That each route asks for the right permission, and that no reply tells someone outside a district
   of its rounds or reports.
