@@ -133,33 +133,42 @@ A void gets 409, and changes nothing, for the first of these that applies:
 
 ## What's proved, and what isn't
 
-The proofs take the store's word that it keeps and finds rows correctly. They cover the calls that
-return, so they don't rule out a panic, which fails its request and saves nothing.
+Each sampled village makes one **place** in its group's sample, and is its **holder** until a reserve
+takes over. A group's **gap** is the area that still needs a return before it meets its threshold.
+
+All the proofs have these limits:
+- That a route passes on just what it was sent, and replies with just what was worked out, is only
+  tested.
+- They cover what this build saves, and not the editions and reports that an earlier one saved.
+- They trust the store to keep and find rows correctly.
+- They don't rule out a panic, which fails its request and saves nothing.
 
 Proved of the saved data, for every route and job, including any that's added later:
 - A place in the sample passes on only from a village that was missed or not sown, and only to a
-  reserve of its own group that's on standby, or has just been freed. A group starts as it was
-  listed, and can't be removed once it has a report.
+  reserve of its own group that's on standby, or that a void has just freed.
+- A new group has nothing reported and no reserve called up. It can't be removed once it has a report.
 - A replaced village gets its place back only as its last `missed` report is voided, and never once
   a reserve that stands for it has had a result.
-- A village changes only as a report filed in the same change says, or by a void that leaves it as
-  its listing and its unvoided reports give, in order and on their own days. Its listing never
-  changes. Each report and void takes effect as it's made, with its real author and time.
+- A village's acres, harvest date and result change only as a report says, or by a void. A void
+  leaves what the listing and the remaining reports give, and the listing never changes. That a
+  sowing's date is recorded is only tested.
+- Each report and void takes effect as it's made, with its real author and time.
 - A return that counts goes on counting until its village's last result is voided, though its yield
   and its place's area can be corrected. For a void, this rests on the checks below.
-- Beyond each village's first 10 reports, an account files at most 200 in a day.
-- Each edition has the true figures of every group that its round has, each once, and of no other:
-  the planted and covered acres, the number of returns and the mean yields. These are stated from the
-  saved villages, and not by the code that works them out. A result whose place has no planted area
-  is in none of them.
+- Beyond each village's first 10 reports, an account files at most 200 in a day. What's proved is
+  that its count stays within that. The counting itself is only tested.
+- An edition lists each of its round's groups once, and no other. It has the true planted and covered
+  acres, number of returns and mean yields. A result whose place has no planted area is in none of
+  them.
 - An edition is final exactly when each of those groups meets its threshold, and some area has a
   return.
-- Each new edition's `held_up_by` names only villages whose returns would then have closed some of a
-  gap, with the true acres. Any other such village is left out only for five entries that would each
-  close at least as much. A final edition names nobody.
-- A closed round's latest edition has its current figures. Once a round has closed or its last day
-  has ended, a return that counts creates a revision, and stays out of the first edition. That last
-  proof starts from an empty store, so the rule is checked at every change too.
+- An edition's `held_up_by` names only villages whose returns would then have closed some of a gap,
+  with the true acres. It leaves such a village out only if it has five entries that would each close
+  at least as much. A final edition names nobody.
+- A closed round's latest edition has its current figures.
+- Once a round has closed or its last day has ended, a return that counts creates a new edition,
+  marked as a revision. If it comes after the last day but before the server has closed the round,
+  a first edition is issued without it. That last part is only tested.
 - An edition, a report or a void is never changed or removed. Only a closed round has editions.
 - Once a round has closed or its last day has ended, its schedule, its set of groups and their
   thresholds are fixed.
@@ -170,20 +179,19 @@ Proved of the saved data, for every route and job, including any that's added la
 - Only an admin appoints staff, only a statistician sets a window or a threshold, only a
   district's own staff file its reports, and only its supervisors void them.
 
-Proved of the functions that the routes call. That a route passes them the right values, and sends
-what they return, is only tested:
+Proved of the functions that today's routes call:
 - A village and a reserve that replaced it never both count. A place carries its sampled village's
   acres, and is counted once.
 - After a report, a void or a new reserve, no place is vacant while a reserve could fill it. Which
   reserves could, and the order in which they and the vacancies are taken, is only tested.
 - A result with possible dates is accepted however late it is, unless the village is recorded as not
-  sown. It's recorded as it was sent, and no report takes it away.
+  sown, or the sender is over the daily limit. It's recorded as it was sent, and only a void takes it
+  away.
 - A village is missed or not sown, or has a new harvest date, just when its reports say so.
 - After a void, each of the village's figures comes from its listing or from an unvoided report.
   Filing a report gives the same village as working it out again with that report would.
-- The checks on a village's dates never shut out the truth: a sowing and a harvest with possible
-  dates pass them, in one order or the other. That's for a village that isn't recorded as sown after
-  its harvest. That no void leaves one so is only tested.
+- A village's true sowing and harvest dates can be reported, in one order or the other, as long as it
+  isn't recorded as sown after its harvest. That no void leaves it so is only tested.
 - The current estimate has the true figures, as an edition does. A group's gap is the least area
   that would bring it to its threshold.
 - The chase list has one entry for each place with planted area whose holder's return is awaited,
@@ -193,19 +201,21 @@ what they return, is only tested:
   the most comes first. On the chase list, a tie goes to the earlier harvest. Other ties are only
   tested.
 - The current estimate's `held_up_by` is true in the same way as an edition's, and is empty if it's
-  final. It has at most five entries and no place twice, and the one that closes most comes first.
-  Its ties, and its statuses other than `late`, are only tested.
+  final. It has at most five entries, and the one that closes most comes first. Its ties, its
+  statuses other than `late`, and that the reply repeats no village are only tested.
 - A village is marked `late` exactly when it owes a return and its window has run out. Lateness and
   closing agree on when a day ends.
-- The check that gives `results_filed` refuses just when that round has a filed result.
-- A round is handed to just those whose role and district allow the action. Asking for another
+- The `results_filed` check refuses exactly when a result has been filed in that round.
+- Someone can see or use a round exactly when their role and district allow it. Asking for another
   district's round gets the same refusal as if it didn't exist.
 
 Checked at every change, which is refused if it fails:
 - A village is listed once in a round. The proofs are about places, so it's this that stops one
   village from holding two.
 - Voiding anything but a result leaves its village's return in place, and a reserve that goes back
-  on standby has no return. The proofs don't assume that a saved return has a report behind it.
+  on standby has no return.
+- A late return that counts creates a revision. Its proof starts from an empty store, so this check
+  covers upgraded data too.
 
 Only tested:
 - Each village's status and standing, both chase lists, the estimate, the editions and which reports
