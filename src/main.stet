@@ -18,6 +18,16 @@ import ./staff
 import ./state { admin_role, database }
 import ./villages
 
+// A phone can be out of reach for weeks before it retries a write.
+const days_to_keep_keys = 90
+
+const store_options = saved_state.Options {
+  idempotency_key_ttl: 24h * days_to_keep_keys,
+
+  // This counts all the keys that are kept, so it allows an account 100,000 for each of those days.
+  max_idempotency_keys_per_caller: 100_000 * days_to_keep_keys,
+}
+
 fn add_routes(edit router: http.Router<Text>) {
   accounts.add_routes(edit router)
   staff.add_routes(edit router)
@@ -41,7 +51,7 @@ pub fn main() {
 
   // Check the settings first, since opening the data may upgrade it, and that can't be undone.
   http_config.validate(host)
-  with saved_state.Store = database.open() {
+  with saved_state.Store = database.open(store_options) {
     members.add_admin_from_env("ADMIN_NAME", "ADMIN_PASSWORD", database, role: admin_role)
     cores.each(config.core_count(port), _ => {
       http.serve(

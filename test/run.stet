@@ -1,8 +1,9 @@
 // Runs the largest round that the limits allow through the built server, and checks that its
-// editions are really on the disk.
+// editions and idempotency keys are really on the disk.
 import exec
 import json
 import settings
+import tasks
 import unix
 import web
 
@@ -35,6 +36,11 @@ fn get(client: web.Client, path: Url) -> json.Doc {
 
 fn post(client: web.Client, path: Url, body: Str) -> json.Doc {
   client.post(path, :json(body)).json()
+}
+
+fn send_under(key: Str, client: web.Client, method: Literal, path: Url, body: Str) -> Text {
+  request = web.Request { method, headers: [("idempotency-key", key)], body: :json(body) }
+  client.request(path, request).text()
 }
 
 // Joins or logs in, and returns the member's client and id.
@@ -88,6 +94,20 @@ fn check_holdups(estimate: json.Node, first: Int) {
   if named != List.filled_by(5, at => code_of(0, first + at)) { panic("the holdups are wrong") }
 }
 
+fn add_group(sana: web.Client, round_id: Str, number: Int) -> Text {
+  body = json.encode(largest_group(number))
+  send_under("group-{number}", sana, "POST", "/rounds/{round_id}/groups", body)
+}
+
+// The store's default is 100,000 keys to an account, which 90 days of work could use up.
+fn use_many_keys(sana: web.Client, round_id: Str) {
+  _ = tasks.map(List.filled_by(50, at => at), sender => {
+    for number in 0..=2000 {
+      _ = send_under("{sender}-{number}", sana, "PATCH", "/rounds/{round_id}", `{}`)
+    }
+  })
+}
+
 fn main() {
   var server = start()
   sana = appoint("sana", `{"role":"statistician"}`)
@@ -98,10 +118,9 @@ fn main() {
     `{"district":"okara","crop":"wheat","season":"rabi","window_days":365,"closes_on":"2999-12-31"}`,
   )
   id = round.at("id").text()
-  for group in 0..group_count {
-    _ = post(sana, "/rounds/{id}/groups", json.encode(largest_group(group)))
-  }
-
+  use_many_keys(sana, id)
+  var added = List<Text>()
+  for group in 0..group_count { added.push(add_group(sana, id, group)) }
   _ = post(sana, "/rounds/{id}/close", `{}`)
 
   // Each group misses a harvest, and its reserve's late return makes a revision.
@@ -121,6 +140,10 @@ fn main() {
 
   _ = exec.stop(server, :kill, 0s)
   server = start()
+  for group, first_reply in added {
+    if add_group(sana, id, group) != first_reply { panic("a repeat didn't get the first reply") }
+  }
+
   check_count("editions", get(saima, "/rounds/{id}/editions?limit=200"), group_count * 2 + 1)
   check_count("villages", get(saima, "/rounds/{id}/villages"), group_count * half_group * 2)
   check_count("returns owed", get(saima, "/rounds/{id}/chase-list"), group_count * (half_group - 2))
