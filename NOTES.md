@@ -32,6 +32,8 @@ The owner's answers to earlier questions are under Settled, at the end.
 17. `held_up_by` names only villages whose returns would close some of a gap, and leaves none out for
     one that would close less.
 18. A final estimate is held up by nobody.
+19. Within 90 days, a write that's repeated under its key takes effect only once.
+20. A repeat shows nobody a round that they may no longer see.
 
 ## Other rules
 - Days are Pakistan's (UTC+5). A return is in time through the last day of its window, which is 0 to
@@ -85,6 +87,8 @@ The owner's answers to earlier questions are under Settled, at the end.
 - Codes are 1 to 40 lower-case letters, digits or hyphens. A village's name may be in any script.
 - A round has at most 50 groups of 500 villages, a village at most a million acres and a million kg
   an acre, and dates are in the years 2000 to 2999.
+- Appointing someone again counts as a change of posting, even if it's the one that they have. Repeats
+  of their earlier writes then get `already_done`.
 - Anyone may make an account, which can see nothing until an admin appoints it. Someone who forgets
   their password makes another, and the admin moves their posting to it.
 

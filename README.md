@@ -41,6 +41,9 @@ and in each new edition. An edition that was already issued recorded no list, so
 an empty list if no group had a gap. Take a backup first, since the old build can't open the data
 once a new edition has been issued.
 
+**Upgrading from a build that kept idempotency keys for a day.** A key that was used before the
+upgrade may still be forgotten after its day.
+
 This takes a small round from start to revision, and voids a report. It needs curl, jq and GNU date.
 
 ```sh
@@ -113,7 +116,7 @@ A report is one of these:
 
 A village's `standing` is `active`, `standby` or `replaced`. Its `status` is `growing`, `due`,
 `late`, `received`, `received_late`, `missed`, `not_sown` or `not_needed`. A refusal has an `error`
-code and a `message`. To retry a write safely, send it with an `idempotency-key` header.
+code and a `message`.
 
 An estimate's `held_up_by` names up to five villages that it's waiting for:
 
@@ -130,6 +133,23 @@ A void gets 409, and changes nothing, for the first of these that applies:
   without this one.
 - `reserve_returned`: the village would get its place back after a reserve there has had a result,
   even a voided one, or would be left not sown while a reserve's result counts in its place.
+
+### Retrying a write
+
+To retry a write safely, send it with an `idempotency-key` header, and use a new key for each new
+write. For **90 days** after it succeeds, across restarts and logins:
+- Its repeat from the same account changes nothing, and gets the first reply.
+- The repeat gets 409 `already_done` instead if the sender's posting has since been set or ended. So
+  does one whose reply was over 2,000 bytes, if the server's memory was half full at the time.
+- A different method, path or body under that key gets 409 `key_reused`. Another account's keys are
+  its own.
+
+After 90 days a key may be forgotten, and a repeat then runs as a new write. A write that was refused
+uses up no key, so its repeat runs again. `/join`, `/login`, `/logout` and `/password` ignore keys.
+
+An account may have 9,000,000 keys from the last 90 days, and a write with another gets 429. Keys are
+kept in memory with their replies, at about 500 bytes each for a short one. Once the server's memory
+is 70% full, any account but an admin's that has 1,000 keys gets 507 for a write with a new one.
 
 ## What's proved, and what isn't
 
@@ -233,5 +253,9 @@ Only tested:
 - Which refusal a change of plan or an early close gets, and that a locked round still takes new
   groups and reserves, a new schedule, and the value that a threshold already has.
 - That the rules which run at each change refuse a bad one, and let a fair one through.
+- That a write which is repeated under its key within 90 days takes effect only once, and that a
+  repeat shows nobody a round that they may no longer see. This is tried on every route that honours
+  keys, through generated waits, crashes and changes of posting. The limits on an account's keys are
+  the store's, and all that's tested is that it can have more than 100,000.
 - Reports that arrive together or race the close, crashes and disk faults, and the largest round
   that's allowed.
