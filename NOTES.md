@@ -1,13 +1,7 @@
 # Notes
 
 ## Open questions
-- **Is `null` enough for `held_up_by` in an edition from before that field?** You asked for it in the
-  rounds that we already have, and their current estimates and new editions have it. But an edition
-  never changes (rule 3), so an old one can't take today's names. Nor can its own always be worked
-  out again, since nothing records when a reserve was added, or what was listed before the upgrade to
-  voids. So an old edition shows `null`, for "not recorded", or an empty list if no group had a gap.
-
-The owner's answers to earlier questions are under Settled, at the end.
+None. The owner's answers to earlier questions are under Settled, at the end.
 
 ## Rules that must always hold
 1. A reserve replaces one village from its own sampling group, and the two never both count.
@@ -125,4 +119,8 @@ SPEC.md leaves these open, and the owner has settled them.
   supervisor can void it.
 - **What of a group that's entered by mistake after the first result?** It stays.
 - **Does a sowing from before the upgrade to voids block an unrelated void?** No, unless that void
-  would leave the village sown after its harvest date.
+  would leave the village sown after its harvest date. A void isn't unrelated if the listing that was
+  made at the upgrade leaves a sowing in need of that report, since that listing is all we know.
+- **Is `null` enough for `held_up_by` in an edition from before that field?** Yes. It means "not
+  recorded", and an edition in which no group had a gap shows an empty list.
+- **Should any of the twelve cases in REVIEWS.md change?** No, they all stay as they are.

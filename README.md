@@ -15,6 +15,10 @@ becomes what its listing and its remaining reports give. A void can't be undone,
 be filed again. Voiding a village's last `missed` report gives it its place back, and is refused once
 a reserve that stands for it has had a result.
 
+If a missed village turns out not to have been sown, its reserve stays in that place, where it doesn't
+count. To free the reserve for another place, void that village's miss before the reserve sends a
+result.
+
 **Statisticians, check the plan before harvest.** Once a result has been filed for any village in a
 round, even one that doesn't count or is later voided, none of its groups can be removed and none of
 its thresholds changed. You can still add groups and reserves, and change the window and the closing
@@ -35,6 +39,10 @@ If it's reached by a domain name, list that in `HOSTS`.
 the acres and harvest date that a village has at the upgrade serve as its listing. Voiding an old
 report doesn't bring back a figure that it overwrote, so send a `sowing` or a `harvest_date` to put
 that right. Take a backup first, since the old build can't open the upgraded data.
+
+That listing can also block a void. If an old, mistaken sowing is dated after the listing's harvest,
+voiding the `harvest_date` that made room for it gets `report_needed`, even if the sowing has since
+been corrected. Void the mistaken sowing first.
 
 **Upgrading from a build without `held_up_by`.** Existing rounds have it in their current estimates
 and in each new edition. An edition that was already issued recorded no list, so it shows `null`, or

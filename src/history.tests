@@ -42,3 +42,12 @@ test "sowings that are after an upgraded listing's harvest block no void, but ca
   expect first_in_need_of(3, upgraded, entries) == 4
   expect first_in_need_of(3, upgraded, entries[..3]) == 1
 }
+
+test "a date that an upgraded listing's mistaken sowing needs can be voided after that sowing" {
+  // Report 4 had moved the harvest to 10 April by the upgrade, so that's the listing's date.
+  upgraded = listed("a", 80)
+  entries = filed([ripens(30), sown(15), sown(2), measured(900)])
+  expect first_in_need_of(1, upgraded, entries) == 2
+  expect first_in_need_of(2, upgraded, entries) is none
+  expect first_in_need_of(1, upgraded, entries.filter(entry => entry.number != 2)) is none
+}

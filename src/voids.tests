@@ -222,6 +222,21 @@ test "a void can't leave a village not sown while a reserve's result counts in i
   })
 }
 
+test "voiding the miss frees a reserve from a place that wasn't sown, until it sends a result" {
+  with_server(() => {
+    okara = planned()
+    send(okara, "a", [missed, not_sown])
+    expect fields(get(okara, "villages/r"), "stands_for") == "a"
+    if each(false, true) {
+      send(okara, "r", [harvested(700)])
+      expect conflict_in(okara.void("a", 1)) == "reserve_returned"
+    } else {
+      expect fields(okara.void("a", 1), "standing status") == "active not_sown"
+      expect okara.report("b", missed).text_at("replaced_by") == "r"
+    }
+  })
+}
+
 fn because(reason: Str) -> Text { json.object().put("reason", reason).finish() }
 
 test "only the district's supervisors void a report, with a reason, and only once" {
