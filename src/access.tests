@@ -4,7 +4,8 @@ import server/request_search
 import server/scenarios { TestClient }
 import server/two_worlds
 import ./bureau {
-  appoint, group_of, harvested, listing, log_in, missed, set_up, sign_up, wheat_round, with_server,
+  appoint, group_of, harvested, listing, log_in, missed, not_sown, round_of, set_up, sign_up,
+  with_server,
 }
 
 with scenarios
@@ -20,7 +21,7 @@ fn set_up_district(name: Str) -> Customer {
   _ = district.report("a", `{"type":"harvest_date","harvest_on":"2027-03-01"}`)
   _ = district.report("b", missed)
   _ = district.report("c", harvested(1000))
-  _ = district.report("y", `{"type":"not_sown"}`)
+  _ = district.report("y", not_sown)
   _ = district.report("x", harvested(900))
   _ = district.void("x", 1)
 
@@ -29,7 +30,7 @@ fn set_up_district(name: Str) -> Customer {
 
   // The test knows a leak by the district's name, so these have it.
   (sana, named) = (district.statistician, group_of(name, [listing(name, 5)], []))
-  gram = "/rounds/{sana.post("/rounds", wheat_round(name).replace("wheat", "gram")).text_at("id")}"
+  gram = "/rounds/{sana.post("/rounds", round_of(name, crop: "gram")).text_at("id")}"
   _ = sana.post("{gram}/groups", named)
   _ = sana.post("{gram}/groups", group_of("typo", [listing("t", 5)], []))
   _ = sana.patch("{gram}/groups/typo", `{"threshold_percent":60}`)
@@ -87,7 +88,7 @@ test "nobody outside a district can tell that it has a round, or what was report
       _ = kasur.report("c", harvested(1000))
       _ = kasur.void("c", 1)
       _ = sana.post("{kasur.round}/close", "")
-      sana.post("/rounds", wheat_round("kasur").replace("wheat", "gram"))
+      sana.post("/rounds", round_of("kasur", crop: "gram"))
     })
 
     for outsider in outsiders {

@@ -8,7 +8,7 @@ test "a supervisor sees which late returns are holding up the estimate" with sce
     _ = okara.report("y", missed)
     wait(day * 5)
 
-    listed = okara.supervisor.get("{okara.round}/chase-list")
+    listed = okara.get("chase-list")
     expect listed.int_at("items.size") == 2
     expect listed.text_at("items.0.village") == "x" and listed.text_at("items.0.status") == "late"
     expect listed.text_at("items.0.name") == "چک x"

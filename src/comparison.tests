@@ -1,8 +1,8 @@
 // Takes the same actions on the server and in the plain model, and compares every reply.
 import json { Json }
 import random
-import server/scenarios { Reply, day, kill, start, wait }
-import ./bureau { District, log_in, set_up, wheat_round, with_server }
+import server/scenarios { Reply, day, wait }
+import ./bureau { District, restart, round_of, set_up, with_server }
 import ./model { date, Figure, Model, News, Row }
 
 // Areas, yields and thresholds are in hundredths.
@@ -57,9 +57,8 @@ type Trial { okara: District, model: Model }
 // Opens a round of gram. The district's round of wheat has the same groups and villages, so a
 // mix-up between rounds would show.
 fn Trial.new() -> Trial {
-  var okara = set_up("okara"), model = Model { window: 3, last_day: 10 }
-  gram = okara.statistician.post("/rounds", wheat_round("okara").replace("wheat", "gram"))
-  okara.round = "/rounds/{gram.text_at("id")}"
+  okara = set_up("okara").with_round(round_of("okara", crop: "gram"), [])
+  var model = Model { window: 3, last_day: 10 }
   model.thresholds = Map.of_pairs([("canal", 66_67), ("barani", 80_00)])
   model.rows = [
     Row { code: "c", group: "canal", acres: 200_01, harvest_day: 2, stands_for: 0 },
@@ -79,7 +78,7 @@ fn Trial.new() -> Trial {
       \{"code":"{group}","threshold_percent":{figure(threshold)},
         "sampled":[{sampled}],"reserves":[{reserves}]}
       """
-    expect okara.statistician.post("{okara.round}/groups", body).status() == 201
+    okara.add_group(body)
   }
 
   Trial { okara, model }
@@ -118,14 +117,9 @@ fn Trial.take_action(edit self, action: Action) {
       until_close = @model.last_day + 1 - today
       if 0 < until_close < days { @pass_days(until_close) }
       @pass_days(today + days - @model.today)
-      @okara.field = log_in(@okara.field.name)
-      @okara.supervisor = log_in(@okara.supervisor.name)
-      @okara.statistician = log_in(sana.name)
+      @okara.log_in_again()
     }
-    :crash => {
-      kill()
-      start([])
-    }
+    :crash => restart()
   }
 
   @expect_agreement()

@@ -1,7 +1,9 @@
 import tasks
 import server/scenarios { Reply, day, kill, start, wait }
-import ./bureau { District, group_of, harvested, listing, missed, set_up, with_server }
-import ./samples { april, canal_group, measured, send }
+import ./bureau {
+  District, group_of, harvested, listing, missed, not_sown, restart, set_up, with_server,
+}
+import ./samples { april, canal_group, measured, record }
 
 test "a round closes by itself at the end of its last day, as provisional if a group is short"
     with scenarios {
@@ -9,10 +11,10 @@ test "a round closes by itself at the end of its last day, as provisional if a g
     okara = set_up("okara")
     for village in ["a", "b", "c", "y"] { _ = okara.report(village, harvested(1000)) }
     wait(day * 9 + 9h + 58m)
-    expect okara.supervisor.get("{okara.round}/editions/1").status() == 404
+    expect okara.get("editions/1").status() == 404
 
     wait(3m)
-    first = okara.supervisor.get("{okara.round}/editions/1")
+    first = okara.get("editions/1")
     expect first.text_at("estimate.grade") == "provisional"
     expect first.json_at("estimate.groups.0.gap_acres") == "70.00"
     expect okara.field.get(okara.round).json_at("is_closed") == "true"
@@ -28,7 +30,7 @@ test "a round whose last day passed while the server was down closes when it sta
     wait(day * 12)
     start([])
     wait(1m)
-    expect okara.supervisor.get("{okara.round}/editions").int_at("items.size") == 1
+    expect okara.get("editions").int_at("items.size") == 1
   })
 }
 
@@ -41,7 +43,7 @@ test "a statistician closes a round early, and its plan is then fixed" with scen
     }
 
     expect okara.supervisor.post("{round}/close", "").status() == 403
-    expect sana.post("{round}/close", "").status() == 200
+    okara.close()
 
     first = sana.get("{round}/editions/1")
     expect first.text_at("estimate.grade") == "final"
@@ -60,17 +62,15 @@ test "a statistician closes a round early, and its plan is then fixed" with scen
 
 fn closed_early() -> District {
   okara = set_up("okara")
-  expect okara.statistician.post("{okara.round}/close", "").status() == 200
+  okara.close()
   okara
 }
-
-fn editions_of(district: District) -> Reply { district.supervisor.get("{district.round}/editions") }
 
 test "each late return creates a revision, and leaves the earlier editions as they were"
     with scenarios {
   with_server(() => {
     okara = closed_early()
-    var issued: List<Text> = [editions_of(okara).json_at("items.0")]
+    var issued: List<Text> = [okara.get("editions").json_at("items.0")]
     for (village, grade) in [
       ("a", "provisional"),
       ("b", "provisional"),
@@ -78,17 +78,14 @@ test "each late return creates a revision, and leaves the earlier editions as th
       ("y", "final"),
     ] {
       _ = okara.report(village, harvested(1000))
-      listed = editions_of(okara)
+      listed = okara.get("editions")
       expect listed.text_at("items.0.revised_for") == village
       expect listed.text_at("items.0.estimate.grade") == grade
       issued.push(listed.json_at("items.0"))
     }
 
-    kill()
-    start([])
-    for at, edition in issued {
-      expect okara.supervisor.get("{okara.round}/editions/{at + 1}").body == edition
-    }
+    restart()
+    for at, edition in issued { expect okara.get("editions/{at + 1}").body == edition }
   })
 }
 
@@ -97,10 +94,10 @@ test "only news that changes the figures creates a revision" with scenarios {
     okara = closed_early()
     _ = okara.report("b", missed)
     _ = okara.report("b", harvested(1000))
-    expect editions_of(okara).int_at("items.size") == 1
+    expect okara.get("editions").int_at("items.size") == 1
 
     for kg in [700, 700, 750] { _ = okara.report("r1", harvested(kg)) }
-    expect editions_of(okara).int_at("items.size") == 3
+    expect okara.get("editions").int_at("items.size") == 3
   })
 }
 
@@ -109,8 +106,8 @@ test "a corrected area can make the next edition provisional again" with scenari
     okara = closed_early()
     for village in ["a", "b", "x"] { _ = okara.report(village, harvested(1000)) }
     _ = okara.report("y", `{"type":"sowing","sown_on":"2026-11-15","acres":90}`)
-    expect editions_of(okara).text_at("items.0.estimate.grade") == "provisional"
-    expect editions_of(okara).text_at("items.1.estimate.grade") == "final"
+    expect okara.get("editions").text_at("items.0.estimate.grade") == "provisional"
+    expect okara.get("editions").text_at("items.1.estimate.grade") == "final"
   })
 }
 
@@ -127,7 +124,7 @@ test "a return that comes after the deadline, and before the job has run, is sti
   state.rounds.insert("wheat", round)
   state.groups.insert(("wheat", "canal"), group)
 
-  send(edit group, "a", measured(900), day: 21)
+  record(edit group, "a", measured(900), day: 21)
   save_group(edit state, "wheat", "canal", group, "a", calendar.end_of(april(20)))
   expect state.editions.all().values().map(edition => edition.estimate.groups[0].returns) == [0, 1]
 }
@@ -144,13 +141,13 @@ test "whatever fails, late returns that arrive together each get one revision" w
     okara = closed_early()
     for reply in simulate(() => send_results(okara)) {
       if reply.end is :status(201) {
-        expect editions_of(okara).contains("\"revised_for\":{reply.json_at("code")}")
+        expect okara.get("editions").contains("\"revised_for\":{reply.json_at("code")}")
       }
     }
 
     expect send_results(okara).all(reply => reply.status() == 201)
-    expect editions_of(okara).int_at("items.size") == 4
-    expect editions_of(okara).text_at("items.0.estimate.grade") == "final"
+    expect okara.get("editions").int_at("items.size") == 4
+    expect okara.get("editions").text_at("items.0.estimate.grade") == "final"
     expect okara.field.get("{okara.round}/villages/a/reports").int_at("items.size") == 1
   })
 }
@@ -170,8 +167,8 @@ test "a return that races the close is in the first edition, or else has a revis
     expect replies.map(reply => reply.status()) == [201, 200, 201, 201]
 
     // From the newest back, each edition has one return fewer.
-    listed = editions_of(okara)
-    expect listed.json_at("items.0.estimate") == okara.supervisor.get("{okara.round}/estimate").body
+    listed = okara.get("editions")
+    expect listed.json_at("items.0.estimate") == okara.get("estimate").body
     for at in 0..listed.int_at("items.size") {
       groups = "items.{at}.estimate.groups"
       expect listed.int_at("{groups}.0.returns") + listed.int_at("{groups}.1.returns") == 3 - at
@@ -184,17 +181,17 @@ test "a reserve's result doesn't count for a village that turned out not to be s
   with_server(() => {
     okara = closed_early()
     _ = okara.report("a", missed)
-    _ = okara.report("a", `{"type":"not_sown"}`)
-    issued = editions_of(okara).body
+    _ = okara.report("a", not_sown)
+    issued = okara.get("editions").body
 
     reply = okara.report("r1", harvested(700))
-    expect editions_of(okara).int_at("items.0.estimate.groups.1.returns") == 0
-    expect editions_of(okara).body == issued
+    expect okara.get("editions").int_at("items.0.estimate.groups.1.returns") == 0
+    expect okara.get("editions").body == issued
     expect reply.text_at("status") == "received" and reply.json_at("counts") == "false"
 
     // The result was kept, so it counts if the village had a crop after all.
     _ = okara.report("a", `{"type":"sowing","sown_on":"2026-11-15","acres":90}`)
-    expect editions_of(okara).int_at("items.0.estimate.groups.1.returns") == 1
+    expect okara.get("editions").int_at("items.0.estimate.groups.1.returns") == 1
     expect okara.field.get("{okara.round}/villages/r1").json_at("counts") == "true"
   })
 }

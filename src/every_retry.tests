@@ -1,9 +1,10 @@
 // Sends every kind of write under a key, and repeats them all after each of some drawn events.
 import server/scenarios {
-  Call, Reply, StoredRow, TestClient, day, kill, served_routes, start, stored_rows, wait,
+  Call, Reply, StoredRow, TestClient, day, served_routes, stored_rows, wait,
 }
 import ./bureau {
-  conflict_in, group_of, harvested, listing, log_in, missed, sign_up, wheat_round, with_server,
+  conflict_in, group_of, harvested, listing, log_in, missed, restart, round_of, sign_up,
+  with_server,
 }
 
 with scenarios
@@ -29,21 +30,21 @@ fn Trial.new() -> Trial {
   trial
 }
 
-fn send_under(key: Str, client: TestClient, call: Call) -> Reply {
+fn call_under(key: Str, client: TestClient, call: Call) -> Reply {
   client.with_header("idempotency-key", key).call(call.method, call.path, call.body)
 }
 
-fn Trial.send(edit self, name: Str, method: Str, path: Str, body: Str = "") -> ignorable Reply {
+fn Trial.write(edit self, name: Str, method: Str, path: Str, body: Str = "") -> ignorable Reply {
   (client, key, sent_at) = (log_in(name), "k{@writes.size}", Clock.now())
   call = client.new_request(method, path, body)
-  first = send_under(key, client, call)
+  first = call_under(key, client, call)
   expect 200 <= first.status() <= 204
   @writes.push(Write { call, key, sent_at, first })
   first
 }
 
 fn Trial.change_posting(edit self, sender: Sender, method: Str, posting: Str = "") {
-  @send("admin", method, "/staff/{@ids[sender]}", posting)
+  @write("admin", method, "/staff/{@ids[sender]}", posting)
   for edit write in @writes {
     if write.call.client == sender.name { write.withheld = true }
   }
@@ -57,28 +58,25 @@ fn Trial.run_season(edit self) {
     @change_posting(sender, "PUT", "\{\"role\":\"{sender.name}\",\"districts\":[{districts}]}")
   }
 
-  new = wheat_round("okara").replace("rabi-2027", "rabi-{@writes.size}").replace("2027-", "2030-")
-  round = "/rounds/{@send("statistician", "POST", "/rounds", new).text_at("id")}"
-  @send("statistician", "PATCH", round, `{"window_days":2}`)
-  @send("statistician", "PATCH", round, `{"window_days":14}`)
-  @send("statistician", "POST", "{round}/groups", group_of("typo", [listing("t", 5)], []))
-  @send("statistician", "DELETE", "{round}/groups/typo")
-  @send("statistician", "POST", "{round}/groups", group_of("canal", [listing("a", 600)], []))
-  @send("statistician", "PATCH", "{round}/groups/canal", `{"threshold_percent":60}`)
-  @send("statistician", "POST", "{round}/groups/canal/reserves", listing("r", 300))
-  @send("statistician", "POST", "{round}/close")
-  @send("field", "POST", "{round}/villages/a/reports", missed)
-  @send("supervisor", "POST", "{round}/villages/a/reports/1/void", `{"reason":"A slip"}`)
-  @send("field", "POST", "{round}/villages/a/reports", harvested(900))
+  new = round_of("okara", season: "rabi-{@writes.size}", closes_on: "2030-03-10")
+  round = "/rounds/{@write("statistician", "POST", "/rounds", new).text_at("id")}"
+  @write("statistician", "PATCH", round, `{"window_days":2}`)
+  @write("statistician", "PATCH", round, `{"window_days":14}`)
+  @write("statistician", "POST", "{round}/groups", group_of("typo", [listing("t", 5)], []))
+  @write("statistician", "DELETE", "{round}/groups/typo")
+  @write("statistician", "POST", "{round}/groups", group_of("canal", [listing("a", 600)], []))
+  @write("statistician", "PATCH", "{round}/groups/canal", `{"threshold_percent":60}`)
+  @write("statistician", "POST", "{round}/groups/canal/reserves", listing("r", 300))
+  @write("statistician", "POST", "{round}/close")
+  @write("field", "POST", "{round}/villages/a/reports", missed)
+  @write("supervisor", "POST", "{round}/villages/a/reports/1/void", `{"reason":"A slip"}`)
+  @write("field", "POST", "{round}/villages/a/reports", harvested(900))
 }
 
 fn Trial.undergo(edit self, event: Event) {
   match event {
     :wait(days) => wait(day * days, jumps: 2)
-    :crash => {
-      kill()
-      start([])
-    }
+    :crash => restart()
     :move(sender) => if @in_okara.swap_remove(sender) {
       @change_posting(sender, "PUT", `{"role":"supervisor","districts":["kasur"]}`)
     }
@@ -99,7 +97,7 @@ fn Trial.expect_harmless_repeats(self) {
   (clients, before) = (Map.of(names, name => (name, log_in(name))), survey_rows())
   for Write { call, key, sent_at, first, withheld } in @writes {
     if Clock.now() - sent_at > promised { continue }
-    repeat = send_under(key, clients[call.client], call)
+    repeat = call_under(key, clients[call.client], call)
     if withheld {
       expect conflict_in(repeat) == "already_done"
       expect not repeat.body.contains("okara") and not repeat.body.contains("canal")
@@ -107,8 +105,8 @@ fn Trial.expect_harmless_repeats(self) {
       expect repeat.status() == first.status() and repeat.body == first.body
     }
 
-    other = Call { ..call, method: "POST", path: "/rounds", body: wheat_round("multan") }
-    expect conflict_in(send_under(key, clients[call.client], other)) == "key_reused"
+    other = Call { ..call, method: "POST", path: "/rounds", body: round_of("multan") }
+    expect conflict_in(call_under(key, clients[call.client], other)) == "key_reused"
   }
 
   expect survey_rows() == before

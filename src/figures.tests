@@ -1,57 +1,22 @@
 // An estimate names the villages that hold it up.
 import bytes
 import json
-import server/scenarios { Reply, day, kill, start, wait }
+import server/scenarios { day, kill, start, wait }
 import server/store
-import ./bureau { District, appoint, group_of, harvested, missed, set_up, with_server }
+import ./bureau {
+  District, group_of, harvested, in_five_days, late_canal, listing, missed, not_sown, okara_round,
+  restart, set_up, ten_days_ago, today, with_server,
+}
 import ./samples { canal_group, measured }
 
 with scenarios
 
-const ten_days_ago = "2027-02-19"
-const today = "2027-03-01"
-const in_five_days = "2027-03-06"
-
-fn chak(code: Str, acres: Int, harvest_on: Str) -> Text {
-  json.object()
-    .put("code", code)
-    .put("name", "Chak {code.upper_ascii()}")
-    .put("acres", acres)
-    .put("harvest_on", harvest_on)
-    .finish()
+// Its villages are late, due and still growing, and only canal has a reserve.
+fn round_with_two_groups() -> District {
+  canal = late_canal([listing("r", 350, today)])
+  sampled = [listing("c", 300, today), listing("d", 200, in_five_days)]
+  District("okara", okara_round(), [canal, group_of("barani", sampled, [], threshold: 50)])
 }
-
-// Opens a round with a window of 7 days, which closes in 30.
-fn opened() -> District {
-  statistician = appoint("sana", "statistician", []).0
-  supervisor = appoint("saima", "supervisor", ["okara"]).0
-  field = appoint("farid", "field", ["okara"]).0
-  new = """
-    \{"district":"okara","crop":"wheat","season":"rabi-2027",
-      "window_days":7,"closes_on":"2027-03-31"}
-    """
-  round = "/rounds/{statistician.post("/rounds", new).text_at("id")}"
-  District { statistician, supervisor, field, round }
-}
-
-fn planned() -> District {
-  okara = opened()
-  canal = [chak("a", 600, ten_days_ago), chak("b", 400, ten_days_ago)]
-  add_group(okara, group_of("canal", canal, [chak("r", 350, today)], threshold: 80))
-  barani = [chak("c", 300, today), chak("d", 200, in_five_days)]
-  add_group(okara, group_of("barani", barani, [], threshold: 50))
-  okara
-}
-
-fn add_group(okara: District, group: Str) {
-  expect okara.statistician.post("{okara.round}/groups", group).status() == 201
-}
-
-fn send(okara: District, villages: List<Text>, report: Str) {
-  for village in villages { expect okara.report(village, report).status() == 201 }
-}
-
-fn get(okara: District, path: Str) -> Reply { okara.supervisor.get("{okara.round}/{path}") }
 
 // An estimate's grade, and then the village, status and acres of each holdup.
 fn summary(estimate: Str) -> Text {
@@ -64,56 +29,56 @@ fn summary(estimate: Str) -> Text {
   "{shown.at("grade").text()} [{entries.join(", ")}]"
 }
 
-fn current(okara: District) -> Text { summary(get(okara, "estimate").body) }
+fn current(okara: District) -> Text { summary(okara.get("estimate").body) }
 
 test "with no reports, every sampled village holds up the estimate" {
   with_server(() => {
-    okara = planned()
+    okara = round_with_two_groups()
     expect current(okara) == "provisional [a late 600, b late 400, c due 250, d growing 200]"
-    expect get(okara, "estimate").json_at("held_up_by.0")
-      == `{"village":"a","name":"Chak A","status":"late","closes_gap_acres":600.00}`
-    expect okara.statistician.get("{okara.round}/estimate").body == get(okara, "estimate").body
+    expect okara.get("estimate").json_at("held_up_by.0")
+      == `{"village":"a","name":"چک a","status":"late","closes_gap_acres":600.00}`
+    expect okara.statistician.get("{okara.round}/estimate").body == okara.get("estimate").body
     expect okara.field.get("{okara.round}/estimate").status() == 403
   })
 }
 
 test "a village stops holding up the estimate once its group meets its threshold" {
   with_server(() => {
-    okara = planned()
-    send(okara, ["a"], harvested(900))
+    okara = round_with_two_groups()
+    okara.file("a", [harvested(900)])
     expect current(okara) == "provisional [c due 250, b late 200, d growing 200]"
 
-    send(okara, ["c"], harvested(900))
+    okara.file("c", [harvested(900)])
     expect current(okara) == "provisional [b late 200]"
-    expect get(okara, "chase-list").text_at("items.1.village") == "d"
+    expect okara.get("chase-list").text_at("items.1.village") == "d"
 
-    send(okara, ["b"], harvested(900))
+    okara.file("b", [harvested(900)])
     expect current(okara) == "final []"
   })
 }
 
 test "a missed village's reserve holds up the estimate, or the village does if it has none" {
   with_server(() => {
-    okara = planned()
-    send(okara, ["a", "c"], missed)
+    okara = round_with_two_groups()
+    for village in ["a", "c"] { okara.file(village, [missed]) }
     expect current(okara) == "provisional [r due 600, b late 400, c missed 250, d growing 200]"
   })
 }
 
 test "in a tie, a return that's owed comes before a place that needs a reserve" {
   with_server(() => {
-    okara = planned()
-    send(okara, ["a"], harvested(900))
-    send(okara, ["b", "r"], missed)
+    okara = round_with_two_groups()
+    okara.file("a", [harvested(900)])
+    for village in ["b", "r"] { okara.file(village, [missed]) }
     expect current(okara) == "provisional [c due 250, d growing 200, r missed 200]"
   })
 }
 
 test "only the five villages that would close the most are named" {
   with_server(() => {
-    okara = planned()
-    river = [chak("e", 500, ten_days_ago), chak("f", 100, ten_days_ago)]
-    add_group(okara, group_of("river", river, [], threshold: 100))
+    okara = round_with_two_groups()
+    river = [listing("e", 500, ten_days_ago), listing("f", 100, ten_days_ago)]
+    okara.add_group(group_of("river", river, [], threshold: 100))
     expect current(okara)
       == "provisional [a late 600, e late 500, b late 400, c due 250, d growing 200]"
   })
@@ -121,10 +86,12 @@ test "only the five villages that would close the most are named" {
 
 test "villages that all tie keep the chase list's order, up to the fifth" {
   with_server(() => {
-    okara = opened()
-    river = ["z", "y", "x", "w", "v"].map(code => chak(code, 10, today))
-    add_group(okara, group_of("river", river + [chak("zz", 10, ten_days_ago)], [], threshold: 100))
-    send(okara, ["x", "y", "z"], missed)
+    okara = District("okara", okara_round(), [])
+    river = ["z", "y", "x", "w", "v"].map(code => listing(code, 10, today))
+    okara.add_group(
+      group_of("river", river + [listing("zz", 10, ten_days_ago)], [], threshold: 100)
+    )
+    for village in ["x", "y", "z"] { okara.file(village, [missed]) }
     expect current(okara)
       == "provisional [zz late 10, v due 10, w due 10, z missed 10, y missed 10]"
   })
@@ -132,39 +99,37 @@ test "villages that all tie keep the chase list's order, up to the fifth" {
 
 test "nobody holds up a round where nothing was sown" {
   with_server(() => {
-    okara = planned()
-    send(okara, ["a", "b", "c", "d"], `{"type":"not_sown"}`)
+    okara = round_with_two_groups()
+    for village in ["a", "b", "c", "d"] { okara.file(village, [not_sown]) }
     expect current(okara) == "provisional []"
   })
 }
 
 test "nobody holds up a round that has no groups" {
-  with_server(() => { expect current(opened()) == "provisional []" })
-}
-
-fn close(okara: District) {
-  expect okara.statistician.post("{okara.round}/close", "").status() == 200
+  with_server(() => {
+    expect current(District("okara", okara_round(), [])) == "provisional []"
+  })
 }
 
 fn edition(okara: District, number: Int) -> Text {
-  summary(get(okara, "editions/{number}").json_at("estimate"))
+  summary(okara.get("editions/{number}").json_at("estimate"))
 }
 
 test "an edition names the villages that hold it up, by itself and in the list" {
   with_server(() => {
-    okara = planned()
-    send(okara, ["a"], harvested(900))
-    close(okara)
+    okara = round_with_two_groups()
+    okara.file("a", [harvested(900)])
+    okara.close()
     expect edition(okara, 1) == "provisional [c due 250, b late 200, d growing 200]"
-    expect get(okara, "editions").json_at("items.0") == get(okara, "editions/1").body
+    expect okara.get("editions").json_at("items.0") == okara.get("editions/1").body
   })
 }
 
 test "a revision names the villages that still hold it up, and the first edition keeps its own" {
   with_server(() => {
-    okara = planned()
-    close(okara)
-    send(okara, ["c"], harvested(900))
+    okara = round_with_two_groups()
+    okara.close()
+    okara.file("c", [harvested(900)])
     expect edition(okara, 2) == "provisional [a late 600, b late 400]"
     expect edition(okara, 1) == "provisional [a late 600, b late 400, c due 250, d growing 200]"
   })
@@ -172,19 +137,18 @@ test "a revision names the villages that still hold it up, and the first edition
 
 test "new names and statuses alone neither change an edition nor create a revision" {
   with_server(() => {
-    okara = planned()
-    close(okara)
-    issued = get(okara, "editions").body
+    okara = round_with_two_groups()
+    okara.close()
+    issued = okara.get("editions").body
 
-    send(okara, ["a", "c"], missed)
-    send(okara, ["b"], `{"type":"harvest_date","harvest_on":"2027-03-20"}`)
-    reserve = chak("s", 50, in_five_days)
+    for village in ["a", "c"] { okara.file(village, [missed]) }
+    okara.file("b", [`{"type":"harvest_date","harvest_on":"2027-03-20"}`])
+    reserve = listing("s", 50, in_five_days)
     expect okara.statistician.post("{okara.round}/groups/barani/reserves", reserve).status() == 201
     wait(day * 8)
-    kill()
-    start([])
+    restart()
     expect current(okara) == "provisional [r late 600, b growing 400, s due 250, d due 200]"
-    expect get(okara, "editions").body == issued
+    expect okara.get("editions").body == issued
   })
 }
 
@@ -200,9 +164,9 @@ fn shown_from_old_edition(groups: [Coverage]) -> Text {
 
 test "an edition from before the list was recorded shows null, unless it had no gap" {
   var canal = canal_group()
-  samples.send(edit canal, "a", measured(900))
+  samples.record(edit canal, "a", measured(900))
   short = Coverage("barani", canal)
-  samples.send(edit canal, "b", measured(900))
+  samples.record(edit canal, "b", measured(900))
   met = Coverage("canal", canal)
   expect shown_from_old_edition([short, met]).contains(`"grade":"provisional","held_up_by":null`)
   expect shown_from_old_edition([met]).contains(`"grade":"final","held_up_by":[]`)
@@ -212,9 +176,9 @@ test "an edition from before the list was recorded shows null, unless it had no 
 test "a round that closes late, after an outage, gives each status as of the day of its edition" {
   with_server(() => {
     okara = set_up("okara")
-    send(okara, ["a"], `{"type":"harvest_date","harvest_on":"2027-03-09"}`)
-    send(okara, ["b"], `{"type":"harvest_date","harvest_on":"2027-03-10"}`)
-    send(okara, ["x"], harvested(900))
+    okara.file("a", [`{"type":"harvest_date","harvest_on":"2027-03-09"}`])
+    okara.file("b", [`{"type":"harvest_date","harvest_on":"2027-03-10"}`])
+    okara.file("x", [harvested(900)])
     kill()
     wait(day * 11 + 11h)  // It's then 13 March in Pakistan, and still 12 March in UTC.
     start([])

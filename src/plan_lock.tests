@@ -1,45 +1,17 @@
 // A round's first result locks its groups and thresholds.
 import tasks
-import server/scenarios { Reply, TestClient, kill, start }
+import server/scenarios { Reply }
 import ./bureau {
-  District, appoint, conflict_in, group_of, harvested_on, listing, missed, with_server,
+  District, conflict_in, group_of, harvested, late_canal, listing, missed, not_sown, okara_round,
+  restart, ten_days_ago, today, tomorrow, with_server,
 }
 
 with scenarios
 
-const ten_days_ago = "2027-02-19"
-const today = "2027-03-01"
-const tomorrow = "2027-03-02"
-
-// Opens a round with a window of 7 days, which closes in 30. It has two groups of 1,000 acres.
-fn open_round(sana: TestClient, season: Str) -> Text {
-  new = """
-    \{"district":"okara","crop":"wheat","season":"{season}",
-      "window_days":7,"closes_on":"2027-03-31"}
-    """
-  round = "/rounds/{sana.post("/rounds", new).text_at("id")}"
-  canal = group_of(
-    "canal",
-    [harvested_on(ten_days_ago, "a", 600), harvested_on(ten_days_ago, "b", 400)],
-    [harvested_on(today, "r", 300)],
-  )
-  barani = group_of("barani", [harvested_on(ten_days_ago, "c", 1000)], [])
-  for group in [canal, barani] { expect sana.post("{round}/groups", group).status() == 201 }
-  round
-}
-
-fn planned() -> District {
-  statistician = appoint("sana", "statistician", []).0
-  supervisor = appoint("saima", "supervisor", ["okara"]).0
-  field = appoint("farid", "field", ["okara"]).0
-  District { statistician, supervisor, field, round: open_round(statistician, "rabi-2027") }
-}
-
-fn send_result(okara: District, village: Str, kg_per_acre: Int, day: Str = ten_days_ago) -> Reply {
-  okara.report(
-    village,
-    "\{\"type\":\"result\",\"harvest_on\":\"{day}\",\"kg_per_acre\":{kg_per_acre}}",
-  )
+// Each has 1,000 acres.
+fn two_groups() -> List<Text> {
+  barani = group_of("barani", [listing("c", 1000, ten_days_ago)], [])
+  [late_canal([listing("r", 300, today)]), barani]
 }
 
 fn set_threshold(okara: District, group: Str, percent: Str) -> Reply {
@@ -52,12 +24,12 @@ fn remove(okara: District, group: Str) -> Reply {
 
 test "a silent group can't be removed to make a district final" {
   with_server(() => {
-    okara = planned()
+    okara = District("okara", okara_round(), two_groups())
     (sana, round) = (okara.statistician, okara.round)
-    for village in ["a", "b"] { expect send_result(okara, village, 1500).status() == 201 }
+    for village in ["a", "b"] { okara.file(village, [harvested(1500, on: ten_days_ago)]) }
     expect conflict_in(remove(okara, "barani")) == "results_filed"
 
-    expect sana.post("{round}/close", "").status() == 200
+    okara.close()
     first = sana.get("{round}/editions/1")
     expect first.text_at("estimate.grade") == "provisional"
     expect first.json_at("estimate.kg_per_acre") == "1500.00"
@@ -65,7 +37,7 @@ test "a silent group can't be removed to make a district final" {
     expect first.text_at("estimate.groups.0.group") == "barani"
     expect first.json_at("estimate.groups.0.gap_acres") == "800.00"
 
-    expect send_result(okara, "c", 700).status() == 201
+    okara.file("c", [harvested(700, on: ten_days_ago)])
     second = sana.get("{round}/editions/2")
     expect second.text_at("estimate.grade") == "final"
     expect second.json_at("estimate.kg_per_acre") == "1100.00"
@@ -74,10 +46,10 @@ test "a silent group can't be removed to make a district final" {
 
 test "a threshold can't move up or down after a result, though the schedule can" {
   with_server(() => {
-    okara = planned()
+    okara = District("okara", okara_round(), two_groups())
     (sana, round) = (okara.statistician, okara.round)
-    expect send_result(okara, "a", 1500).status() == 201
-    expect send_result(okara, "c", 700).status() == 201
+    okara.file("a", [harvested(1500, on: ten_days_ago)])
+    okara.file("c", [harvested(700, on: ten_days_ago)])
     for percent in ["60", "90"] {
       expect conflict_in(set_threshold(okara, "canal", percent)) == "results_filed"
     }
@@ -96,17 +68,17 @@ test "a threshold can't move up or down after a result, though the schedule can"
 
 test "other kinds of report, and a result that was refused, lock nothing" {
   with_server(() => {
-    okara = planned()
+    okara = District("okara", okara_round(), two_groups())
     for (village, report) in [
       ("a", missed),
       ("b", `{"type":"sowing","sown_on":"2026-11-15","acres":400}`),
       ("b", `{"type":"harvest_date","harvest_on":"2027-02-20"}`),
-      ("r", `{"type":"not_sown"}`),
+      ("r", not_sown),
     ] {
       expect okara.report(village, report).status() == 201
     }
 
-    expect conflict_in(send_result(okara, "c", 700, day: tomorrow)) == "future_date"
+    expect conflict_in(okara.report("c", harvested(700, on: tomorrow))) == "future_date"
     expect set_threshold(okara, "canal", "60").status() == 200
     expect remove(okara, "barani").status() == 204
   })
@@ -114,33 +86,30 @@ test "other kinds of report, and a result that was refused, lock nothing" {
 
 test "a result that doesn't count locks its own round, and no other, even after a restart" {
   with_server(() => {
-    okara = planned()
-    expect send_result(okara, "r", 900, day: today).json_at("counts") == "false"
-    if each(false, true) {
-      kill()
-      start([])
-    }
+    okara = District("okara", okara_round(), two_groups())
+    expect okara.report("r", harvested(900, on: today)).json_at("counts") == "false"
+    if each(false, true) { restart() }
 
     expect conflict_in(set_threshold(okara, "barani", "79.99")) == "results_filed"
     expect conflict_in(remove(okara, "barani")) == "results_filed"
     expect conflict_in(remove(okara, "canal")) == "group_has_reports"
 
-    other = District { ..okara, round: open_round(okara.statistician, "rabi-2027-b") }
+    other = okara.with_round(okara_round("rabi-2027-b"), two_groups())
     expect set_threshold(other, "barani", "79.99").status() == 200
   })
 }
 
 test "a group or a reserve can be added after a result, and the group is locked at once" {
   with_server(() => {
-    okara = planned()
+    okara = District("okara", okara_round(), two_groups())
     (sana, round) = (okara.statistician, okara.round)
-    expect send_result(okara, "a", 1500).status() == 201
+    okara.file("a", [harvested(1500, on: ten_days_ago)])
     expect sana.post("{round}/groups", group_of("river", [listing("d", 50)], [])).status() == 201
     expect sana.post("{round}/groups/river/reserves", listing("s", 50)).status() == 201
     expect conflict_in(remove(okara, "river")) == "results_filed"
     expect conflict_in(set_threshold(okara, "river", "60")) == "results_filed"
 
-    expect sana.post("{round}/close", "").status() == 200
+    okara.close()
     expect conflict_in(remove(okara, "river")) == "round_closed"
     expect conflict_in(set_threshold(okara, "river", each("60", "80"))) == "round_closed"
   })
@@ -148,8 +117,8 @@ test "a group or a reserve can be added after a result, and the group is locked 
 
 test "a crop that failed locks the plan too, and the other refusals come before the lock" {
   with_server(() => {
-    okara = planned()
-    expect send_result(okara, "a", 0).status() == 201
+    okara = District("okara", okara_round(), two_groups())
+    okara.file("a", [harvested(0, on: ten_days_ago)])
     expect conflict_in(remove(okara, "barani")) == "results_filed"
 
     expect remove(okara, "unknown").status() == 404
@@ -161,11 +130,11 @@ test "a crop that failed locks the plan too, and the other refusals come before 
 
 test "a change of plan that races the first result is either made or refused" {
   with_server(() => {
-    okara = planned()
+    okara = District("okara", okara_round(), two_groups())
     replies = simulate(only: [], () => tasks.map(["lower", "result", "remove"], step => {
       match step {
         "lower" => set_threshold(okara, "canal", "60")
-        "result" => send_result(okara, "a", 1500)
+        "result" => okara.report("a", harvested(1500, on: ten_days_ago))
         else => remove(okara, "barani")
       }
     }))

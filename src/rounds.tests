@@ -1,15 +1,14 @@
 import tasks
 import server/scenarios { day, wait }
-import ./bureau { District, group_of, listing, set_up, sign_up, wheat_round, with_server }
+import ./bureau { District, group_of, listing, round_of, set_up, sign_up, with_server }
 
 with scenarios
 
 test "a district has one round for a crop and a season" {
   with_server(() => {
     okara = set_up("okara")
-    expect okara.statistician.post("/rounds", wheat_round("okara")).text_at("error")
-      == "round_exists"
-    expect okara.statistician.post("/rounds", wheat_round("kasur")).status() == 201
+    expect okara.statistician.post("/rounds", round_of("okara")).text_at("error") == "round_exists"
+    expect okara.statistician.post("/rounds", round_of("kasur")).status() == 201
   })
 }
 
@@ -39,9 +38,7 @@ test "only a statistician changes the schedule, and not to a day that's past" {
 
 // A round of gram with no groups, in a district whose round of wheat has some.
 fn empty_round() -> District {
-  okara = set_up("okara")
-  gram = okara.statistician.post("/rounds", wheat_round("okara").replace("wheat", "gram"))
-  District { ..okara, round: "/rounds/{gram.text_at("id")}" }
+  set_up("okara").with_round(round_of("okara", crop: "gram"), [])
 }
 
 fn expect_no_early_close(okara: District) {
@@ -63,7 +60,7 @@ test "a round can't be closed early until it has a group" {
     expect_no_early_close(okara)
 
     expect sana.post("{round}/groups", hill).status() == 201
-    expect sana.post("{round}/close", "").status() == 200
+    okara.close()
     expect sana.get("{round}/editions/1").text_at("estimate.grade") == "provisional"
   })
 }
@@ -77,9 +74,10 @@ test "an empty round still closes after its last day, and another season code st
     expect sana.get("{round}/editions/1").text_at("estimate.grade") == "provisional"
     expect sana.post("{round}/close", "").text_at("error") == "round_closed"
 
-    again = wheat_round("okara").replace("wheat", "gram").replace("2027-03-10", "2027-04-10")
+    again = round_of("okara", crop: "gram", closes_on: "2027-04-10")
     expect sana.post("/rounds", again).text_at("error") == "round_exists"
-    expect sana.post("/rounds", again.replace("rabi-2027", "rabi-2027-b")).status() == 201
+    renamed = round_of("okara", crop: "gram", season: "rabi-2027-b", closes_on: "2027-04-10")
+    expect sana.post("/rounds", renamed).status() == 201
   })
 }
 

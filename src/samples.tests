@@ -26,6 +26,7 @@ pub fn canal_group(threshold: Threshold = 80) -> Group {
   group
 }
 
-pub fn send(edit group: Group, code: Code, report: Report, day: Int = 10) {
+// Gives the group this news of a village, on that day of April.
+pub fn record(edit group: Group, code: Code, report: Report, day: Int = 10) {
   group.record(group.find(code) else panic("no such village"), report, april(day))
 }

@@ -2,7 +2,7 @@
 // would notice if a rule were weakened or removed.
 
 import ./group { Threshold }
-import ./samples { april, canal_group, listed, measured, ripens, send }
+import ./samples { april, canal_group, listed, measured, record, ripens }
 import ./village { Sowing, Village }
 
 const harvest_time = april(10).start_of_day()
@@ -74,7 +74,7 @@ fn file(
 // Saves the group with this news of a village, and files no report.
 fn apply(edit state: State, code: Code, report: Report, now: Moment = harvest_time) {
   var group = state.groups.get(("wheat", "canal")) else panic("the round has that group")
-  send(edit group, code, report, day: calendar.day_of(now).day) catch _ {
+  record(edit group, code, report, day: calendar.day_of(now).day) catch _ {
     panic("that's a valid report")
   }
 
@@ -249,15 +249,15 @@ test "a return that counts can't be withdrawn, even by taking its place's area a
   var unsown = before.groups.get(("wheat", "canal")) else panic("the round has that group")
   apply(edit before, "r1", measured(900))
 
-  send(edit unsown, "a", :not_sown)
-  if each(true, false) { send(edit unsown, "r1", measured(900)) }
+  record(edit unsown, "a", :not_sown)
+  if each(true, false) { record(edit unsown, "r1", measured(900)) }
   expect broken_rule(before, "farid", state => state.groups.put(("wheat", "canal"), unsown))
     == "a return counts until its result is voided"
 }
 
 test "a new group has no news in it" {
   var hill = Group(80, [listed("h", 5)])
-  send(edit hill, "h", each(:missed, measured(900)))
+  record(edit hill, "h", each(:missed, measured(900)))
   expect broken_rule(planned(), "sana", state => state.groups.put(("wheat", "hill"), hill))
     == "a new group is as it was listed"
 }

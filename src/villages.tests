@@ -1,6 +1,6 @@
 import tasks
-import server/scenarios { day, kill, start, wait }
-import ./bureau { group_of, harvested, listing, missed, set_up, with_server }
+import server/scenarios { day, wait }
+import ./bureau { group_of, harvested, listing, missed, not_sown, restart, set_up, with_server }
 
 with scenarios
 
@@ -92,10 +92,10 @@ test "a reserve's result can't be withdrawn by way of the village that it replac
     _ = okara.report("a", missed)
     _ = okara.report("r1", harvested(100))
     _ = okara.report("b", harvested(1000))
-    estimate = okara.supervisor.get("{okara.round}/estimate").body
+    estimate = okara.get("estimate").body
 
-    reply = okara.report("a", `{"type":"not_sown"}`)
-    expect okara.supervisor.get("{okara.round}/estimate").body == estimate
+    reply = okara.report("a", not_sown)
+    expect okara.get("estimate").body == estimate
     expect reply.status() == 409 and reply.text_at("error") == "reserve_returned"
   })
 }
@@ -103,7 +103,7 @@ test "a reserve's result can't be withdrawn by way of the village that it replac
 test "a village that was bare, and is sown after its listed harvest date, can still be reported" {
   with_server(() => {
     okara = set_up("okara")
-    _ = okara.report("a", `{"type":"not_sown"}`)
+    _ = okara.report("a", not_sown)
     wait(day * 4)
 
     dated = okara.report("a", `{"type":"harvest_date","harvest_on":"2027-06-01"}`)
@@ -121,10 +121,9 @@ test "one account can't fill the store with corrections, or use up anyone else's
     last = simulate(only: [], () => tasks.map([1, 2, 3], kg => okara.report("a", harvested(kg))))
     expect last.map(reply => reply.status()).sorted() == [201, 201, 429]
 
-    kill()
-    start([])
+    restart()
     expect okara.report("a", harvested(900)).text_at("error") == "too_many_reports"
-    expect okara.supervisor.get("{okara.round}/editions").int_at("items.0.number") == 211
+    expect okara.get("editions").int_at("items.0.number") == 211
 
     // Ordinary work goes on, and the account can correct that village again the next day.
     expect okara.report("b", harvested(900)).status() == 201

@@ -1,48 +1,21 @@
 // A supervisor voids a mistaken report.
 import json
 import tasks
-import server/scenarios { Reply, day, kill, start, wait }
+import server/scenarios { Reply, day, wait }
 import ./bureau {
-  District, appoint, conflict_in, group_of, harvested, harvested_on, missed, with_server,
+  District, appoint, conflict_in, harvested, late_canal, listing, missed, not_sown, okara_round,
+  restart, ten_days_ago, today, with_server,
 }
 
 with scenarios
 
-const ten_days_ago = "2027-02-19"
-const today = "2027-03-01"
-
-const not_sown = `{"type":"not_sown"}`
 const sown = `{"type":"sowing","sown_on":"2026-11-21","acres":500}`
 
-// Opens a round with a window of 7 days, which closes in 30. Its one group has a threshold of 60%.
-fn planned() -> District {
-  statistician = appoint("sana", "statistician", []).0
-  supervisor = appoint("saima", "supervisor", ["okara"]).0
-  field = appoint("farid", "field", ["okara"]).0
-  new = """
-    \{"district":"okara","crop":"wheat","season":"rabi-2027",
-      "window_days":7,"closes_on":"2027-03-31"}
-    """
-  round = "/rounds/{statistician.post("/rounds", new).text_at("id")}"
-  canal = group_of(
-    "canal",
-    [harvested_on(ten_days_ago, "a", 600), harvested_on(ten_days_ago, "b", 400)],
-    [harvested_on(today, "r", 300), harvested_on(today, "s", 200)],
-    threshold: 60,
-  )
-  expect statistician.post("{round}/groups", canal).status() == 201
-  District { statistician, supervisor, field, round }
+// Village a's result is enough to make this round final, and it has two reserves.
+fn round_with_two_reserves() -> District {
+  reserves = [listing("r", 300, today), listing("s", 200, today)]
+  District("okara", okara_round(), [late_canal(reserves, threshold: 60)])
 }
-
-fn send(okara: District, village: Str, reports: List<Text>) {
-  for report in reports { expect okara.report(village, report).status() == 201 }
-}
-
-fn close(okara: District) {
-  expect okara.statistician.post("{okara.round}/close", "").status() == 200
-}
-
-fn get(okara: District, path: Str) -> Reply { okara.supervisor.get("{okara.round}/{path}") }
 
 // The named fields of a reply that succeeded, with spaces between them.
 fn fields(reply: Reply, names: Str) -> Text {
@@ -51,12 +24,12 @@ fn fields(reply: Reply, names: Str) -> Text {
 }
 
 fn latest_edition(okara: District) -> Text {
-  number = get(okara, "editions").int_at("items.0.number")
-  fields(get(okara, "editions/{number}"), "number revised_for estimate.grade estimate.kg_per_acre")
+  number = okara.get("editions").int_at("items.0.number")
+  fields(okara.get("editions/{number}"), "number revised_for estimate.grade estimate.kg_per_acre")
 }
 
 fn chased(okara: District) -> List<Text> {
-  list = get(okara, "chase-list")
+  list = okara.get("chase-list")
   List.filled_by(
     list.int_at("items.size"),
     at => fields(list, "items.{at}.village items.{at}.acres"),
@@ -65,43 +38,42 @@ fn chased(okara: District) -> List<Text> {
 
 test "a result that was filed under the wrong village is voided, and the true ones follow" {
   with_server(() => {
-    okara = planned()
-    send(okara, "a", [harvested(900)])
-    close(okara)
+    okara = round_with_two_reserves()
+    okara.file("a", [harvested(900)])
+    okara.close()
     expect latest_edition(okara) == "1 null final 900.00"
-    first = get(okara, "editions/1").body
+    first = okara.get("editions/1").body
 
     expect fields(okara.void("a", 1), "status harvest_on kg_per_acre") == "late {ten_days_ago} null"
     expect latest_edition(okara) == "2 a provisional null"
-    second = get(okara, "editions/2")
+    second = okara.get("editions/2")
     expect second.json_at("estimate.groups.0.gap_acres") == "600.00"
     expect chased(okara) == ["a 600.00", "b 400.00"]
 
-    send(okara, "b", [harvested(900)])
-    send(okara, "a", [harvested(1500)])
+    okara.file("b", [harvested(900)])
+    okara.file("a", [harvested(1500)])
     expect latest_edition(okara) == "4 a final 1260.00"
-    expect get(okara, "editions/1").body == first
+    expect okara.get("editions/1").body == first
 
-    kill()
-    start([])
-    reports = get(okara, "villages/a/reports")
+    restart()
+    reports = okara.get("villages/a/reports")
     expect fields(reports, "items.0.number items.0.report.kg_per_acre items.0.filed_by")
-      == "1 900.00 farid"
-    expect fields(reports, "items.0.voided.by items.0.voided.reason") == "saima Wrong village"
+      == "1 900.00 okara-farid"
+    expect fields(reports, "items.0.voided.by items.0.voided.reason") == "okara-saima Wrong village"
     expect reports.text_at("items.0.voided.at") == second.text_at("issued_at")
     expect fields(reports, "items.1.number items.1.voided") == "2 null"
 
-    next = get(okara, "villages/a/reports?limit=1").text_at("next")
-    expect get(okara, "villages/a/reports?from={next}").int_at("items.0.number") == 2
+    next = okara.get("villages/a/reports?limit=1").text_at("next")
+    expect okara.get("villages/a/reports?from={next}").int_at("items.0.number") == 2
   })
 }
 
 test "a return came on the day of its earliest unvoided result, and voided ones still lock the plan" {
   with_server(() => {
-    okara = planned()
-    send(okara, "a", [harvested(900, on: "2027-02-24")])
+    okara = round_with_two_reserves()
+    okara.file("a", [harvested(900, on: "2027-02-24")])
     wait(day * 3)
-    send(okara, "a", [1500, 15_000].map(kg => harvested(kg, on: "2027-02-24")))
+    okara.file("a", [1500, 15_000].map(kg => harvested(kg, on: "2027-02-24")))
     expect fields(okara.void("a", 3), "status kg_per_acre") == "received 1500.00"
     expect fields(okara.void("a", 1), "status kg_per_acre") == "received_late 1500.00"
     expect fields(okara.void("a", 2), "status kg_per_acre") == "late null"
@@ -114,14 +86,14 @@ test "a return came on the day of its earliest unvoided result, and voided ones 
 
 test "a village gets its place back when its last miss is voided, and its result then counts" {
   with_server(() => {
-    okara = planned()
-    send(okara, "a", [missed, missed, harvested(1500)])
-    close(okara)
+    okara = round_with_two_reserves()
+    okara.file("a", [missed, missed, harvested(1500)])
+    okara.close()
     expect fields(okara.void("a", 1), "standing replaced_by") == "replaced r"
     expect latest_edition(okara) == "1 null provisional null"
 
     expect fields(okara.void("a", 2), "standing counts") == "active true"
-    expect fields(get(okara, "villages/r"), "standing status stands_for")
+    expect fields(okara.get("villages/r"), "standing status stands_for")
       == "standby not_needed null"
     expect latest_edition(okara) == "2 a final 1500.00"
   })
@@ -129,36 +101,36 @@ test "a village gets its place back when its last miss is voided, and its result
 
 test "a replaced reserve stays replaced until its place goes back, and may then fill another" {
   with_server(() => {
-    okara = planned()
-    for village in ["a", "r", "b"] { send(okara, village, [missed]) }
-    expect fields(get(okara, "chase-list"), "items.0.village needs_reserve.0.village") == "s b"
+    okara = round_with_two_reserves()
+    for village in ["a", "r", "b"] { okara.file(village, [missed]) }
+    expect fields(okara.get("chase-list"), "items.0.village needs_reserve.0.village") == "s b"
     expect fields(okara.void("r", 1), "standing status") == "replaced not_needed"
 
     expect fields(okara.void("a", 1), "standing status") == "active late"
-    expect fields(get(okara, "villages/r"), "standing stands_for") == "active b"
-    expect fields(get(okara, "villages/s"), "standing stands_for") == "standby null"
-    expect fields(get(okara, "chase-list"), "needs_reserve") == "[]"
+    expect fields(okara.get("villages/r"), "standing stands_for") == "active b"
+    expect fields(okara.get("villages/s"), "standing stands_for") == "standby null"
+    expect fields(okara.get("chase-list"), "needs_reserve") == "[]"
     expect chased(okara) == ["a 600.00", "r 400.00"]
   })
 }
 
 test "a reserve that's freed after its harvest date fills no vacancy" {
   with_server(() => {
-    okara = planned()
-    send(okara, "a", [missed])
+    okara = round_with_two_reserves()
+    okara.file("a", [missed])
     wait(day)
-    send(okara, "b", [missed])
+    okara.file("b", [missed])
     expect fields(okara.void("a", 1), "standing") == "active"
-    expect fields(get(okara, "villages/r"), "standing") == "standby"
-    expect fields(get(okara, "chase-list"), "needs_reserve.0.village") == "b"
+    expect fields(okara.get("villages/r"), "standing") == "standby"
+    expect fields(okara.get("chase-list"), "needs_reserve.0.village") == "b"
   })
 }
 
 test "a village never gets its place back once a reserve there has had a result" {
   with_server(() => {
-    okara = planned()
-    send(okara, "a", [missed])
-    send(okara, "r", [harvested(900)])
+    okara = round_with_two_reserves()
+    okara.file("a", [missed])
+    okara.file("r", [harvested(900)])
     expect conflict_in(okara.void("a", 1)) == "reserve_returned"
     expect fields(okara.void("r", 1), "standing status stands_for") == "active due a"
     expect conflict_in(okara.void("a", 1)) == "reserve_returned"
@@ -166,20 +138,20 @@ test "a village never gets its place back once a reserve there has had a result"
     // It's the same once that reserve has been replaced in turn.
     expect okara.report("r", missed).text_at("replaced_by") == "s"
     expect conflict_in(okara.void("a", 1)) == "reserve_returned"
-    expect fields(get(okara, "villages/a/reports"), "items.0.voided") == "null"
+    expect fields(okara.get("villages/a/reports"), "items.0.voided") == "null"
   })
 }
 
 test "when a miss is voided as its reserve sends a result, just one of the two villages counts" {
   with_server(() => {
-    okara = planned()
-    send(okara, "a", [missed, harvested(1500)])
+    okara = round_with_two_reserves()
+    okara.file("a", [missed, harvested(1500)])
     replies = simulate(only: [], () => tasks.map(["a", "r"], village => {
       if village == "a" { okara.void("a", 1) } else { okara.report("r", harvested(900)) }
     }))
 
     expect replies[1].status() == 201
-    figures = fields(get(okara, "estimate"), "groups.0.returns kg_per_acre")
+    figures = fields(okara.get("estimate"), "groups.0.returns kg_per_acre")
     if replies[1].json_at("counts") == "true" {
       expect conflict_in(replies[0]) == "reserve_returned" and figures == "1 900.00"
     } else {
@@ -190,9 +162,9 @@ test "when a miss is voided as its reserve sends a result, just one of the two v
 
 test "a report that a later one needs is voided only after that one" {
   with_server(() => {
-    okara = planned()
-    send(okara, "b", [harvested(900)])
-    send(okara, "a", [not_sown, sown, harvested(1500)])
+    okara = round_with_two_reserves()
+    okara.file("b", [harvested(900)])
+    okara.file("a", [not_sown, sown, harvested(1500)])
     refused = okara.void("a", 2)
     expect conflict_in(refused) == "report_needed"
     expect refused.text_at("message").starts_with("Report 3 ")
@@ -203,20 +175,20 @@ test "a report that a later one needs is voided only after that one" {
       (1, "1000.00 provisional"),
     ] {
       expect okara.void("a", number).status() == 200
-      expect fields(get(okara, "estimate"), "groups.0.planted_acres grade") == left
+      expect fields(okara.get("estimate"), "groups.0.planted_acres grade") == left
     }
   })
 }
 
 test "a void can't leave a village not sown while a reserve's result counts in its place" {
   with_server(() => {
-    okara = planned()
-    send(okara, "a", [missed, not_sown, sown])
+    okara = round_with_two_reserves()
+    okara.file("a", [missed, not_sown, sown])
     expect okara.report("r", harvested(900)).json_at("counts") == "true"
     expect conflict_in(okara.void("a", 3)) == "reserve_returned"
 
     for number in [2, 3] { expect okara.void("a", number).status() == 200 }
-    estimate = get(okara, "estimate")
+    estimate = okara.get("estimate")
     expect fields(estimate, "groups.0.covered_acres groups.0.planted_acres") == "600.00 1000.00"
     expect fields(estimate, "grade kg_per_acre") == "final 900.00"
   })
@@ -224,11 +196,11 @@ test "a void can't leave a village not sown while a reserve's result counts in i
 
 test "voiding the miss frees a reserve from a place that wasn't sown, until it sends a result" {
   with_server(() => {
-    okara = planned()
-    send(okara, "a", [missed, not_sown])
-    expect fields(get(okara, "villages/r"), "stands_for") == "a"
+    okara = round_with_two_reserves()
+    okara.file("a", [missed, not_sown])
+    expect fields(okara.get("villages/r"), "stands_for") == "a"
     if each(false, true) {
-      send(okara, "r", [harvested(700)])
+      okara.file("r", [harvested(700)])
       expect conflict_in(okara.void("a", 1)) == "reserve_returned"
     } else {
       expect fields(okara.void("a", 1), "standing status") == "active not_sown"
@@ -241,8 +213,8 @@ fn because(reason: Str) -> Text { json.object().put("reason", reason).finish() }
 
 test "only the district's supervisors void a report, with a reason, and only once" {
   with_server(() => {
-    okara = planned()
-    send(okara, "a", [harvested(900)])
+    okara = round_with_two_reserves()
+    okara.file("a", [harvested(900)])
     (saima, path) = (okara.supervisor, "{okara.round}/villages/a/reports/1/void")
     expect okara.field.post(path, because("Mine")).status() == 403
     expect okara.statistician.post(path, because("Too low")).status() == 403
@@ -260,14 +232,14 @@ test "only the district's supervisors void a report, with a reason, and only onc
     longest = "ب".repeat(200)
     expect saima.post(path, because(longest)).status() == 200
     expect conflict_in(okara.void("a", 1)) == "already_voided"
-    expect get(okara, "villages/a/reports").text_at("items.0.voided.reason") == longest
+    expect okara.get("villages/a/reports").text_at("items.0.voided.reason") == longest
   })
 }
 
 test "a village whose result is voided may be reported missed" {
   with_server(() => {
-    okara = planned()
-    send(okara, "a", [harvested(900)])
+    okara = round_with_two_reserves()
+    okara.file("a", [harvested(900)])
     _ = okara.void("a", 1)
     expect okara.report("a", missed).text_at("replaced_by") == "r"
   })
@@ -275,7 +247,7 @@ test "a village whose result is voided may be reported missed" {
 
 test "the daily limit never refuses a void, and a void makes no room under it" {
   with_server(() => {
-    okara = planned()
+    okara = round_with_two_reserves()
     reports = "{okara.round}/villages/a/reports"
     for kg in 1..=210 {
       expect okara.supervisor.post(reports, harvested(kg)).status() == 201
@@ -295,13 +267,13 @@ fn void_twice(okara: District) -> List<Reply> {
 
 test "whatever fails, a report that's voided twice at once gets one void and one revision" {
   with_server(() => {
-    okara = planned()
-    send(okara, "a", [harvested(900)])
-    close(okara)
+    okara = round_with_two_reserves()
+    okara.file("a", [harvested(900)])
+    okara.close()
     _ = simulate(() => void_twice(okara))
 
     statuses = void_twice(okara).map(reply => reply.status())
-    winner = get(okara, "villages/a/reports").text_at("items.0.voided.reason")
+    winner = okara.get("villages/a/reports").text_at("items.0.voided.reason")
     expect statuses == if winner == "one" { [200, 409] } else { [409, 200] }
     expect latest_edition(okara) == "2 a provisional null"
   })
