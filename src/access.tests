@@ -1,7 +1,8 @@
-// These tests find each route by themselves, including any that's added later.
+// Who may call each route. The library's searches find the routes by themselves, including any
+// that's added later.
 import server/access_test { Customer }
 import server/request_search
-import server/scenarios { TestClient }
+import server/scenarios { TestClient, anonymous }
 import server/two_worlds
 import ./bureau {
   appoint, group_of, harvested, listing, log_in, missed, not_sown, round_of, set_up, sign_up,
@@ -53,6 +54,13 @@ fn set_up_district(name: Str) -> Customer {
     ],
     leavers: [(spare, admin.new_request("DELETE", "/staff/{spare_id}", ""))],
   }
+}
+
+test "the health check needs no token, and the rounds do" {
+  with_server(() => {
+    expect anonymous().get("/healthz").status() == 200
+    expect anonymous().get("/rounds").status() == 401
+  })
 }
 
 test "each route keeps districts and roles apart" {

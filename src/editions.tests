@@ -1,7 +1,9 @@
 import tasks
+import time
 import server/scenarios { Reply, day, kill, start, wait }
 import ./bureau {
-  District, group_of, harvested, listing, missed, not_sown, restart, set_up, with_server,
+  District, group_of, harvested, late_okara, listing, missed, not_sown, restart, set_up, today,
+  with_server,
 }
 import ./samples { april, canal_group, measured, record }
 
@@ -19,6 +21,25 @@ test "a round closes by itself at the end of its last day, as provisional if a g
     expect first.json_at("estimate.groups.0.gap_acres") == "70.00"
     expect okara.field.get(okara.round).json_at("is_closed") == "true"
     expect okara.field.get("{okara.round}/editions/1").status() == 403
+  })
+}
+
+test "a round whose closing day has moved closes at the end of the new one" with scenarios {
+  with_server(() => {
+    var okara = late_okara()
+    last_day = each(today, "2027-04-10")
+    expect okara.statistician.patch(okara.round, "\{\"closes_on\":\"{last_day}\"}").status() == 200
+
+    nearly_over = time.parse("{last_day}T23:58:00+05:00") else panic("that's a time")
+    wait(nearly_over - Clock.now())
+    okara.log_in_again()
+    expect okara.field.get(okara.round).json_at("is_closed") == "false"
+    expect okara.get("editions").int_at("items.size") == 0
+
+    wait(3m)
+    expect okara.field.get(okara.round).json_at("is_closed") == "true"
+    expect okara.get("editions").int_at("items.size") == 1
+    expect okara.get("editions/1").text_at("estimate.grade") == "provisional"
   })
 }
 

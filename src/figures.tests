@@ -4,8 +4,8 @@ import json
 import server/scenarios { day, kill, start, wait }
 import server/store
 import ./bureau {
-  District, group_of, harvested, in_five_days, late_canal, listing, missed, not_sown, okara_round,
-  restart, set_up, ten_days_ago, today, with_server,
+  District, group_of, harvested, in_five_days, late_canal, late_okara, listing, missed, not_sown,
+  okara_round, restart, set_up, ten_days_ago, today, with_server,
 }
 import ./samples { canal_group, measured }
 
@@ -149,6 +149,27 @@ test "new names and statuses alone neither change an edition nor create a revisi
     restart()
     expect current(okara) == "provisional [r late 600, b growing 400, s due 250, d due 200]"
     expect okara.get("editions").body == issued
+  })
+}
+
+test "editions come in pages, with the newest first" {
+  with_server(() => {
+    okara = late_okara()
+    okara.close()
+    okara.file("a", [harvested(900)])
+    okara.file("b", [harvested(1200)])
+
+    first = okara.get("editions?limit=2")
+    expect first.int_at("items.size") == 2
+    expect first.int_at("items.0.number") == 3 and first.int_at("items.1.number") == 2
+    second = okara.get("editions?limit=2&from={first.text_at("next")}")
+    expect second.int_at("items.size") == 1 and second.int_at("items.0.number") == 1
+    expect second.json_at("next") == "null"
+
+    latest = okara.get("editions/3")
+    expect latest.text_at("estimate.grade") == "final"
+    expect latest.json_at("estimate.kg_per_acre") == "1020.00"
+    for number in [0, 4] { expect okara.get("editions/{number}").status() == 404 }
   })
 }
 

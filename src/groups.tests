@@ -1,7 +1,12 @@
+import json
 import server/scenarios
-import ./bureau { group_of, listing, missed, set_up, with_server }
+import ./bureau { group_of, late_okara, listing, missed, set_up, today, with_server }
 
 with scenarios
+
+fn reserve_s(name: Str, acres: Str) -> Text {
+  "\{\"code\":\"s\",\"name\":{json.quote(name)},\"acres\":{acres},\"harvest_on\":\"{today}\"}"
+}
 
 test "a statistician changes a threshold and adds a reserve" {
   with_server(() => {
@@ -14,6 +19,22 @@ test "a statistician changes a threshold and adds a reserve" {
     expect okara.supervisor.patch(canal, `{"threshold_percent":1}`).status() == 403
     expect okara.statistician.patch(canal, `{"threshold_percent":0}`).status() == 400
     expect okara.statistician.patch(canal, `{"threshold_percent":100.01}`).status() == 400
+  })
+}
+
+test "a village's name has up to 100 letters of any script, and its area two decimal places" {
+  with_server(() => {
+    okara = late_okara()
+    (sana, reserves) = (okara.statistician, "{okara.round}/groups/canal/reserves")
+    longest = "ب".repeat(100)
+    expect sana.post(reserves, reserve_s(longest + "ب", "12.34")).status() == 400
+    expect sana.post(reserves, reserve_s("   ", "12.34")).status() == 400
+    expect sana.post(reserves, reserve_s(longest, "12.345")).status() == 400
+    expect sana.post(reserves, reserve_s(longest, "12.34")).status() == 201
+
+    added = okara.get("villages/s")
+    expect added.text_at("name") == longest and added.json_at("acres") == "12.34"
+    expect added.text_at("status") == "not_needed"
   })
 }
 

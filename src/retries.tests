@@ -125,6 +125,23 @@ test "a late repeat shows nothing to a sender who has moved to another district"
   })
 }
 
+test "the same posting again withholds a repeat's reply, and a report outlasts its sender's posting" {
+  with_server(() => {
+    okara = late_okara()
+    (admin, id) = (log_in("admin"), appoint("faiza", "field", ["okara"]).1)
+    expect report_under("k1", okara, "a", harvested(900), by: "faiza").status() == 201
+    expect admin.put("/staff/{id}", `{"role":"field","districts":["okara"]}`).status() == 204
+    expect conflict_in(report_under("k1", okara, "a", harvested(900), by: "faiza"))
+      == "already_done"
+
+    expect admin.delete("/staff/{id}").status() == 204
+    refused = report_under("k2", okara, "b", harvested(1200), by: "faiza")
+    expect refused.status() == 403 and refused.text_at("error") == "not_appointed"
+    expect okara.get("villages/a").json_at("counts") == "true" and reports_of_a(okara) == 1
+    expect okara.get("villages/a/reports").text_at("items.0.filed_by") == "faiza"
+  })
+}
+
 test "a refused write runs again, until it succeeds" {
   with_server(() => {
     var okara = late_okara()

@@ -1,6 +1,8 @@
 import tasks
 import server/scenarios { day, wait }
-import ./bureau { District, group_of, listing, round_of, set_up, sign_up, with_server }
+import ./bureau {
+  District, appoint, group_of, late_okara, listing, round_of, set_up, sign_up, with_server,
+}
 
 with scenarios
 
@@ -20,6 +22,23 @@ test "staff see their own districts' rounds, and statisticians see them all" {
     expect okara.supervisor.get(kasur.round).status() == 404
     expect okara.statistician.get("/rounds").int_at("items.size") == 2
     expect sign_up("stranger").0.get("/rounds").text_at("error") == "not_appointed"
+  })
+}
+
+test "a page of rounds has only the caller's districts, with the newest first" {
+  with_server(() => {
+    okara = late_okara()
+    multan = okara.with_round(round_of("multan"), [])
+    _ = okara.with_round(round_of("kasur"), [])
+    sadia = appoint("sadia", "supervisor", ["okara", "kasur"]).0
+
+    first = sadia.get("/rounds?limit=1")
+    expect first.int_at("items.size") == 1 and first.text_at("items.0.district") == "kasur"
+    second = sadia.get("/rounds?limit=1&from={first.text_at("next")}")
+    expect second.int_at("items.size") == 1 and second.text_at("items.0.district") == "okara"
+    expect sadia.get(multan.round).status() == 404
+    expect [0, 200, 201].map(limit => sadia.get("/rounds?limit={limit}").status())
+      == [400, 200, 400]
   })
 }
 

@@ -1,8 +1,16 @@
 import tasks
 import server/scenarios { day, wait }
-import ./bureau { group_of, harvested, listing, missed, not_sown, restart, set_up, with_server }
+import ./bureau {
+  District, group_of, harvested, late_okara, listing, missed, not_sown, restart, set_up, today,
+  with_server,
+}
 
 with scenarios
+
+fn codes_of(okara: District, status: Str) -> List<Text> {
+  listed = okara.get("villages?status={status}")
+  List.filled_by(listed.int_at("items.size"), at => listed.text_at("items.{at}.code"))
+}
 
 test "field staff report a sowing, a harvest date and a result, and each report is kept" {
   with_server(() => {
@@ -31,6 +39,18 @@ test "a village that nobody reports on turns late at midnight in Pakistan" {
     wait(2m)
     expect okara.field.get(late).int_at("items.size") == 4  // The reserve owes nothing.
     expect okara.report("b", harvested(900)).text_at("status") == "received_late"
+  })
+}
+
+test "the list of villages can be narrowed to one status" {
+  with_server(() => {
+    okara = late_okara()
+    okara.file("a", [missed])
+    expect codes_of(okara, "missed") == ["a"]
+    expect codes_of(okara, "late") == ["b"]
+    expect codes_of(okara, "due") == ["r"]
+    expect codes_of(okara, "received").is_empty()
+    expect okara.get("villages?status=overdue").status() == 400
   })
 }
 
@@ -83,6 +103,25 @@ test "a longer window marks returns afresh" {
     _ = okara.statistician.patch(okara.round, `{"window_days":5}`)
     expect okara.field.get("{okara.round}/villages/a").text_at("status") == "received"
     expect okara.field.get("{okara.round}/villages/b").text_at("status") == "due"
+  })
+}
+
+test "a window is 0 to 365 days" {
+  with_server(() => {
+    okara = late_okara()
+    (sana, round) = (okara.statistician, okara.round)
+    okara.file("a", [missed])
+    expect sana.patch(round, `{"window_days":365}`).status() == 200
+    expect codes_of(okara, "due") == ["b", "r"]
+
+    villages = okara.get("villages").body
+    expect sana.patch(round, `{"window_days":366}`).status() == 400
+    expect sana.patch(round, `{"window_days":-1}`).status() == 400
+    expect sana.get(round).int_at("window_days") == 365 and okara.get("villages").body == villages
+
+    expect sana.patch(round, `{"window_days":0}`).status() == 200
+    expect codes_of(okara, "late") == ["b"] and codes_of(okara, "due") == ["r"]
+    expect okara.get("villages/r").text_at("due_on") == today
   })
 }
 
