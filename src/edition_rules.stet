@@ -1,5 +1,73 @@
-// What `State.rules` and the claims ask of a round's editions.
+// The rules on a round's editions, and what the claims ask of their figures.
 part of state
+
+fn edition_rules(before: State, after: State, edit tx: Tx) {
+  only_added = after.editions.all_old_rows(before.editions, _ => false)
+  editions_never_change = tx.keeps_rule("an edition never changes", only_added)
+  proved require editions_never_change
+
+  latest_editions_are_current = tx.keeps_rule(
+    "a closed round's latest edition has its current figures",
+    keeps_editions_current(before, after),
+  )
+  proved require latest_editions_are_current
+
+  editions_are_in_order = tx.keeps_rule(
+    "a closed round's editions are numbered in order",
+    numbers_editions_in_order(before, after),
+  )
+  proved require editions_are_in_order
+
+  late_returns_revise = revises_for_late_returns(before, after, tx.now)
+  tx.guard_rule("a late return that counts creates a revision", late_returns_revise)
+
+  if not tx.skips_proof {
+    proved require issues_true_figures(before, after)
+    proved require if before.is_up_to_date() { late_returns_revise }
+  }
+}
+
+pub fn State.needs_edition(self, round_id: Str) -> Bool {
+  @rounds.get(round_id)?.is_closed == true
+    and @latest_edition(round_id)?.estimate != @estimate(round_id)
+}
+
+pub fn keeps_editions_current(before: State, after: State) -> Bool {
+  after.rounds.all_changes(before.rounds, (id, _, _) => not after.needs_edition(id))
+    and after.groups.all_changes(before.groups, ((id, _), _, _) => not after.needs_edition(id))
+}
+
+fn numbers_editions_in_order(before: State, after: State) -> Bool {
+  after.editions.all_changes(before.editions, ((id, number), _, _) => {
+    after.rounds.get(id)?.is_closed == true
+      and before.editions.count_under(id) < number <= after.editions.count_under(id)
+  })
+}
+
+// This looks at the villages and not at any estimate, so it would catch a slip in those.
+fn revises_for_late_returns(before: State, after: State, now: Moment) -> Bool {
+  after.groups.all_changes(before.groups, ((id, _), earlier, later) => {
+    before.is_open(id, now) or not gains_return(earlier, later) or is_revised(before, after, id)
+  })
+}
+
+fn gains_return(before: Group?, after: Group?) -> Bool {
+  before is some(earlier) and after is some(later) and returns_of(later) > returns_of(earlier)
+}
+
+fn returns_of(group: Group) -> Int {
+  claim result == coverage.returns_in(group)
+  claim never panics
+
+  group.places().count(place => group.is_covered(place))
+}
+
+fn is_revised(before: State, after: State, round_id: Str) -> Bool {
+  after.editions.count_under(round_id) > before.editions.count_under(round_id)
+    and after.latest_edition(round_id)?.revised_for is not none
+}
+
+// ## What the claims mean
 
 // Whether the estimate is the right one for the round's saved groups, with each of them once.
 pub spec fn State.has_figures(self, round_id: Str, estimate: Estimate) -> Bool {
@@ -85,32 +153,6 @@ pub spec fn issues_true_figures(before: State, after: State) -> Bool {
       }
     }
   }
-}
-
-pub fn State.needs_edition(self, round_id: Str) -> Bool {
-  @rounds.get(round_id)?.is_closed == true
-    and @latest_edition(round_id)?.estimate != @estimate(round_id)
-}
-
-pub fn keeps_editions_current(before: State, after: State) -> Bool {
-  after.rounds.all_changes(before.rounds, (id, _, _) => not after.needs_edition(id))
-    and after.groups.all_changes(before.groups, ((id, _), _, _) => not after.needs_edition(id))
-}
-
-fn gains_return(before: Group?, after: Group?) -> Bool {
-  before is some(earlier) and after is some(later) and returns_of(later) > returns_of(earlier)
-}
-
-fn returns_of(group: Group) -> Int {
-  claim result == coverage.returns_in(group)
-  claim never panics
-
-  group.places().count(place => group.is_covered(place))
-}
-
-fn is_revised(before: State, after: State, round_id: Str) -> Bool {
-  after.editions.count_under(round_id) > before.editions.count_under(round_id)
-    and after.latest_edition(round_id)?.revised_for is not none
 }
 
 // Each closed round's latest edition has its true figures, and an open round has no edition.

@@ -1,5 +1,41 @@
-// What `State.rules` asks of a village and the reports about it.
+// The rules on filing a report.
 part of state
+
+fn report_rules(before: State, after: State, edit tx: Tx) {
+  only_added = after.reports.all_old_rows(before.reports, _ => false)
+  reports_never_change = tx.keeps_rule("a filed report never changes", only_added)
+  proved require reports_never_change
+
+  reports_take_effect = tx.keeps_rule(
+    "a report takes effect as it's filed",
+    applies_its_reports(before, after, tx.user_id, tx.now),
+  )
+  proved require reports_take_effect
+
+  extra_reports_are_limited = tx.keeps_rule(
+    "an account files only so many extra reports a day",
+    is_within_daily_limit(before, after, tx.user_id, tx.now),
+  )
+  proved require extra_reports_are_limited
+}
+
+// Whether each report in this change has its real author and time, and is applied to its village.
+fn applies_its_reports(before: State, after: State, user_id: Str, now: Moment) -> Bool {
+  after.reports.all_changes(before.reports, ((id, code, _), _, later) => {
+    later is some(filed)
+      and filed.filed_by == user_id
+      and filed.filed_at == now
+      and village_change(before, after, id, code) is some((was, village))
+      and filed.leads(was, to: village)
+  })
+}
+
+fn is_within_daily_limit(before: State, after: State, user_id: Str, now: Moment) -> Bool {
+  after.reports.all_changes(before.reports, ((_, _, number), _, _) => {
+    number <= usual_reports_per_village
+      or extra_reports(after.reports, user_id, now) <= max_extra_reports_per_day
+  })
+}
 
 // Reports and their revisions are kept for good, so they need a limit. It's only on the *extra*
 // reports that follow a village's usual number, so one person can still enter a round in a day.
@@ -47,27 +83,6 @@ pub fn State.has_result(self, round_id: Str) -> Bool {
   @reports.count_by(it => it.results, round_id) > 0
 }
 
-// Whether each of the group's villages is as it was, or as a report or a void that's new in this
-// change leaves it. One that has just been added has had no news.
-fn changes_by_reports(
-  before: State,
-  after: State,
-  round_id: Str,
-  earlier: Group,
-  later: Group,
-) -> Bool {
-  every at, member in later.members {
-    if earlier.members.get(at) is some(was) {
-      member.village == was.village
-        or (new_report(before.reports, after.reports, round_id, was.village.code) is some(filed)
-          and filed.leads(was.village, to: member.village))
-        or changes_by_void(before, after, round_id, was.village, to: member.village)
-    } else {
-      member.village.is_as_listed()
-    }
-  }
-}
-
 fn new_report(before: Reports, after: Reports, round_id: Str, village: Code) -> FiledReport? {
   key = (round_id, village, after.count_under((round_id, village)))
   if before.has(key) { none } else { after.get(key) }
@@ -84,39 +99,6 @@ spec fn has_just_filed(
   number <= Int.max_value()
     and before.row((round_id, village, number)) is none
     and after.row((round_id, village, number)) == filed
-}
-
-pub proof fn one_report_explains(
-  before: State,
-  after: State,
-  round_id: Str,
-  earlier: Group,
-  later: Group,
-  at: Size,
-  filed: FiledReport,
-) {
-  require at < earlier.members.size and later.members.size == earlier.members.size
-  require every other, member in earlier.members {
-    other == at or later.members[other].village == member.village
-  }
-
-  require has_just_filed(
-    before.reports,
-    after.reports,
-    round_id,
-    earlier.members[at].village.code,
-    filed,
-  )
-  require filed.leads(earlier.members[at].village, to: later.members[at].village)
-  claim changes_by_reports(before, after, round_id, earlier, later)
-}
-
-// The saved village, as it was before this change and as it is after it.
-fn village_change(before: State, after: State, round_id: Str, code: Code) -> (Village, Village)? {
-  (key, earlier) = try before.groups.find(it => it.village, (round_id, code))
-  at = try earlier.find(code)
-  later = try after.groups.get(key)?.members.get(at)
-  (earlier.members[at].village, later.village)
 }
 
 fn FiledReport.leads(self, from: Village, to: Village) -> Bool {

@@ -12,8 +12,9 @@ import ./group { Group, Standing }
 import ./history
 import ./paging { Page }
 import ./state {
-  changes_by_void, database, FiledReport, issues_true_figures, just_voided, keeps_editions_current,
-  keeps_places, keeps_unvoided_returns, one_report_explains, Reason, State, Void, voids_take_effect,
+  applies_its_voids, changes_by_void, database, FiledReport, issues_true_figures, just_voided,
+  keeps_editions_current, keeps_places, keeps_unvoided_returns, one_report_explains, Reason, State,
+  Void,
 }
 import ./village { Acres, KgPerAcre, Refusal, Report, Status, Village }
 
@@ -167,7 +168,7 @@ fn save_void(
 ) -> (Code, Group, Size) {
   // These are three of `State.rules`, whose proofs are too long to find there.
   claim if succeeds
-      and voids_take_effect(old state, state, void.voided_by, void.voided_at) returns is_kept {
+      and applies_its_voids(old state, state, void.voided_by, void.voided_at) returns is_kept {
     is_kept
   }
 

@@ -1,5 +1,29 @@
-// Which reports still stand, and what `State.rules` asks of a void.
+// The rules on voiding a report.
 part of state
+
+fn void_rules(before: State, after: State, edit tx: Tx) {
+  only_added = after.voids.all_old_rows(before.voids, _ => false)
+  voids_never_change = tx.keeps_rule("a void never changes", only_added)
+  proved require voids_never_change
+
+  voids_take_effect = tx.keeps_rule(
+    "a void takes effect as it's made",
+    applies_its_voids(before, after, tx.user_id, tx.now),
+  )
+  proved require voids_take_effect
+}
+
+// Whether each void in this change has its real author and time, and is applied to its village.
+pub fn applies_its_voids(before: State, after: State, user_id: Str, now: Moment) -> Bool {
+  after.voids.all_changes(before.voids, ((id, code, number), _, later) => {
+    later is some(void)
+      and void.voided_by == user_id
+      and void.voided_at == now
+      and before.reports.has((id, code, number))
+      and village_change(before, after, id, code) is some((was, village))
+      and changes_by_void(before, after, id, was, to: village)
+  })
+}
 
 // The village's reports that haven't been voided, in the order that they were filed.
 pub fn State.unvoided(self, round_id: Str, village: Code) -> List<history.Entry> {
@@ -100,54 +124,4 @@ pub fn changes_by_void(
 ) -> Bool {
   not just_voided(before, after, round_id, from.code).is_empty()
     and to == history.replay(from, after.unvoided(round_id, from.code))
-}
-
-// Whether each void in this change has its real author and time, and is applied to its village.
-pub fn voids_take_effect(before: State, after: State, user_id: Str, now: Moment) -> Bool {
-  after.voids.all_changes(before.voids, ((id, code, number), _, later) => {
-    later is some(void)
-      and void.voided_by == user_id
-      and void.voided_at == now
-      and before.reports.has((id, code, number))
-      and village_change(before, after, id, code) is some((was, village))
-      and changes_by_void(before, after, id, was, to: village)
-  })
-}
-
-// Whether each return that counted still does, unless its village's last result was just voided.
-pub fn keeps_unvoided_returns(
-  before: State,
-  after: State,
-  round_id: Str,
-  earlier: Group,
-  later: Group,
-) -> Bool {
-  every place, holder in earlier.holders {
-    later.keeps_return_of(earlier, place)
-      or (later.members.get(holder) is some(member)
-        and not member.village.has_return()
-        and just_voided(before, after, round_id, member.village.code).any(it => it is :result(_)))
-  }
-}
-
-// Whether places have passed only to reserves, apart from one that this change may give back.
-pub fn keeps_places(
-  before: State,
-  after: State,
-  round_id: Str,
-  earlier: Group,
-  later: Group,
-) -> Bool {
-  later.follows(earlier) or any place in 0..earlier.holders.size {
-    may_go_back(before, after, round_id, earlier, place)
-      and later.follows(earlier.with_place_back(place))
-  }
-}
-
-fn may_go_back(before: State, after: State, round_id: Str, group: Group, place: Size) -> Bool {
-  village = group.sampled(place).code
-  group.is_replaced_sample(place)
-    and just_voided(before, after, round_id, village).has(:missed)
-    and after.unvoided(round_id, village).all(entry => entry.report is not :missed)
-    and not after.has_reserve_result(round_id, group, place)
 }
