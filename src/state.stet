@@ -1,5 +1,6 @@
-// The stored data, and the rules that every change to it follows.
-part edition_rules, plan_rules, report_rules, staff_rules, village_rules, void_rules
+// The stored data, and the rules that every change to it follows. queries.stet reads the tables,
+// and each file named *_rules.stet checks the changes to one subject.
+part edition_rules, plan_rules, queries, report_rules, staff_rules, village_rules, void_rules
 
 import time
 import server/saved_state { Tx }
@@ -51,6 +52,28 @@ pub GroupIndexes is store.Indexes<(Text, Code), Group> {
 
 pub data FiledReport { report: Report, filed_by: Text, filed_at: Moment }
 
+// Reports and their revisions are kept for good, so they need a limit. It's only on the *extra*
+// reports that follow a village's usual number, so one person can still enter a round in a day.
+const usual_reports_per_village = 10
+const max_extra_reports_per_day = 200
+
+pub data ReportIndexes {
+  extra: store.Index<(Text, time.Date)>,  // by author and day
+  results: store.Index<Text>,             // by round id
+}
+
+pub ReportIndexes is store.Indexes<(Text, Code, Int), FiledReport> {
+  fn add_keys(edit self, key: (Text, Code, Int), filed: FiledReport) {
+    (round_id, _, number) = key
+    if filed.report is :result(_) { @results.add(round_id) }
+    if number > usual_reports_per_village {
+      @extra.add((filed.filed_by, calendar.day_of(filed.filed_at)))
+    }
+  }
+}
+
+pub type Reports = store.Table<(Text, Code, Int), FiledReport, store.InMemory, ReportIndexes>
+
 pub type Reason = Text
   where not it.is_blank() and it.char_count() <= 200, "must have 1 to 200 characters"
 
@@ -87,34 +110,6 @@ pub State is store.Tables
 
 pub const database = saved_state.Database<State>.new()
 
-pub fn State.groups_of(self, round_id: Str) -> List<(Code, Group)> {
-  // It has every saved group of the round, each once, and no other.
-  claim every (code, group) in result { @groups.row((round_id, code)) == group }
-  claim every code: Code {
-    if @groups.row((round_id, code)) is not none {
-      any entry in result { entry.0 == code }
-    }
-  }
-
-  claim result.all_distinct(entry => entry.0)
-
-  keys = @groups.all().under(round_id).keys()
-  keys.map(key => (key.1, @groups.get(key) else panic("the walk has just found it")))
-}
-
-pub fn State.estimate(self, round_id: Str) -> Estimate {
-  claim @has_figures(round_id, result)
-
-  Estimate(@groups_of(round_id).map(((code, group)) => Coverage(code, group)))
-}
-
-pub fn State.holdups(self, round_id: Str, now: Moment) -> List<Holdup> {
-  claim @has_holdups(round_id, result, now)
-
-  round = @rounds.get(round_id) else panic("the caller has found the round")
-  chase.holdups(@groups_of(round_id), round.window_days, calendar.day_of(now))
-}
-
 pub fn State.file(edit self, round_id: Str, village: Code, report: FiledReport) {
   claim has_just_filed(old @reports, @reports, round_id, village, report)
   claim if (old self).is_up_to_date() { @is_up_to_date() }
@@ -127,10 +122,6 @@ pub fn State.void(edit self, key: (Text, Code, Int), void: Void) {
   claim if (old self).is_up_to_date() { @is_up_to_date() }
 
   @voids.insert(key, void)
-}
-
-pub fn State.latest_edition(self, round_id: Str) -> Edition? {
-  @editions.get((round_id, @editions.count_under(round_id)))
 }
 
 pub State is saved_state.Stored {
