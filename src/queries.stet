@@ -1,7 +1,7 @@
 // The questions that the routes ask of the stored data. The rules ask some of them too.
 part of state
 
-// ## A round's figures
+// ## A round's villages and figures
 
 pub fn State.groups_of(self, round_id: Str) -> List<(Code, Group)> {
   // It has every saved group of the round, each once, and no other.
@@ -16,6 +16,20 @@ pub fn State.groups_of(self, round_id: Str) -> List<(Code, Group)> {
 
   keys = @groups.all().under(round_id).keys()
   keys.map(key => (key.1, @groups.get(key) else panic("the walk has just found it")))
+}
+
+// Returns the village's group, with its code, and the village's position in it. It fails with
+// 404 if the round has no such village.
+pub fn State.find_village(self, round_id: Str, code: Code) -> (Code, Group, Size) {
+  claim if succeeds {
+    @groups.row((round_id, result.0)) == result.1
+      and result.1.members.get(result.2)?.village.code == code
+  }
+
+  ((in_round, group_code), group) = error.found(@groups.find(it => it.village, (round_id, code)))
+  if in_round != round_id { panic("a group is indexed under its own round") }
+  at = group.find(code) else panic("the index says that it's in this group")
+  (group_code, group, at)
 }
 
 pub fn State.estimate(self, round_id: Str) -> Estimate {

@@ -3,6 +3,7 @@ import time
 import ./calendar { Date }
 import ./code { Code }
 import ./group { Group, Threshold }
+import ./history { Entry }
 import ./village { HarvestDate, MeasuredYield, Measurement, Report, Sowing, Village, VillageAcres }
 
 pub fn april(day: Int) -> Date { time.Date.of(2027, 4, day) else panic("April has 30 days") }
@@ -17,6 +18,15 @@ pub fn ripens(day: Int) -> Report { :harvest_date(HarvestDate { harvest_on: apri
 
 pub fn measured(kg_per_acre: MeasuredYield) -> Report {
   :result(Measurement { harvest_on: april(10), kg_per_acre })
+}
+
+// Report 1 is filed on 21 April, and one more on each day after that.
+pub fn filed(reports: [Report]) -> List<Entry> {
+  List.filled_by(reports.size, at => Entry {
+    number: at + 1,
+    report: reports[at],
+    filed_on: april(21 + at),
+  })
 }
 
 // Villages a, b and c are sampled, with 500, 300 and 200 acres, and r1 and r2 are small reserves.

@@ -2,6 +2,7 @@
 // and each file named *_rules.stet checks the changes to one subject.
 part edition_rules, plan_rules, queries, report_rules, staff_rules, village_rules, void_rules
 
+import error
 import time
 import server/saved_state { Tx }
 import server/store

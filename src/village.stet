@@ -1,4 +1,5 @@
 // One village's crop in one round: what field staff report about it, and when its return is late.
+import error
 import json { Json }
 import time
 import server/store
@@ -79,6 +80,8 @@ pub table Refusal       | reason: Literal {
   already_returned      | "The village has a result. To correct it, send another result."
   reserve_returned      | "The reserve that replaced the village has a result, which counts."
 }
+
+pub fn Refusal.conflict(self) -> error.Error { error.conflict("{@reason}", code: "{self}") }
 
 pub fn Village.planted_acres(self) -> Acres {
   if @outcome is :not_sown { 0 } else { @acres }

@@ -9,14 +9,10 @@ import ./calendar { Date, Window }
 import ./code { Code }
 import ./editions
 import ./group { Group, Standing }
-import ./history
 import ./paging { Page }
-import ./state {
-  applies_its_voids, changes_by_void, database, FiledReport, issues_true_figures, just_voided,
-  keeps_editions_current, keeps_places, keeps_unvoided_returns, one_report_explains, Reason, State,
-  Void,
-}
-import ./village { Acres, KgPerAcre, Refusal, Report, Status, Village }
+import ./state { database, FiledReport, one_report_explains, Reason, Void }
+import ./village { Acres, KgPerAcre, Report, Status }
+import ./voids
 
 pub fn add_routes(edit router: http.Router<Text>) {
   router.read("GET /rounds/:id/villages", list)
@@ -85,27 +81,9 @@ fn show(caller: SignedIn<Text>, request: Request, id: Str, code: Code) -> Villag
   today = calendar.day_of(Clock.now())
   database.read(request, state => {
     round = access.round(state, caller.id, id, :see_villages)
-    (group_code, group, at) = find(state, id, code)
+    (group_code, group, at) = state.find_village(id, code)
     view(group_code, group, at, round.window_days, today)
   })
-}
-
-// Returns the village's group, with its code, and the village's position in it.
-fn find(state: State, round_id: Str, code: Code) -> (Code, Group, Size) {
-  claim if succeeds {
-    state.groups.row((round_id, result.0)) == result.1
-      and result.1.members.get(result.2)?.village.code == code
-  }
-
-  ((in_round, group_code), group) =
-    error.found(state.groups.find(it => it.village, (round_id, code)))
-  if in_round != round_id { panic("a group is indexed under its own round") }
-  at = group.find(code) else panic("the index says that it's in this group")
-  (group_code, group, at)
-}
-
-fn conflict(refusal: Refusal) -> error.Error {
-  error.conflict("{refusal.reason}", code: "{refusal}")
 }
 
 fn file_report(
@@ -118,9 +96,9 @@ fn file_report(
   database.write(request, caller, (state, tx) => {
     today = calendar.day_of(tx.now)
     round = access.round(state, tx.user_id, id, :report)
-    var (group_code, group, at) = find(state, id, code)
+    var (group_code, group, at) = state.find_village(id, code)
     spec earlier = group
-    group.record(at, report, today) catch refusal { fail conflict(refusal) }
+    group.record(at, report, today) catch refusal { fail refusal.conflict() }
 
     if not state.has_room_for_report(id, code, tx.user_id, tx.now) {
       fail error.new(
@@ -153,104 +131,9 @@ fn void_report(
     today = calendar.day_of(tx.now)
     round = access.round(state, tx.user_id, id, :void)
     void = Void { reason: new.reason, voided_by: tx.user_id, voided_at: tx.now }
-    (group_code, group, at) = save_void(edit state, id, code, number, void)
+    (group_code, group, at) = voids.save_void(edit state, id, code, number, void)
     http.json_of(200, view(group_code, group, at, round.window_days, today))
   })
-}
-
-// Voids a report, and returns what `find` then would.
-fn save_void(
-  edit state: State,
-  round_id: Str,
-  code: Code,
-  number: Int,
-  void: Void,
-) -> (Code, Group, Size) {
-  // These are three of `State.rules`, whose proofs are too long to find there.
-  claim if succeeds
-      and applies_its_voids(old state, state, void.voided_by, void.voided_at) returns is_kept {
-    is_kept
-  }
-
-  claim if succeeds and keeps_editions_current(old state, state) returns is_kept { is_kept }
-  claim if succeeds { issues_true_figures(old state, state) }
-
-  var (group_code, group, at) = find(state, round_id, code)
-  check_voidable(state, round_id, group.members[at].village, number)
-  apply_void(edit state, round_id, edit group, at, number, void)
-  editions.save_group(edit state, round_id, group_code, group, village: code, now: void.voided_at)
-  (group_code, group, at)
-}
-
-fn check_voidable(state: State, round_id: Str, village: Village, number: Int) {
-  key = (round_id, village.code, number)
-  if not state.reports.has(key) { fail error.not_found() }
-  if state.voids.has(key) {
-    fail error.conflict("That report has already been voided.", code: "already_voided")
-  }
-
-  reports = state.unvoided(round_id, village.code)
-  if history.first_in_need_of(number, village, reports) is some(other) {
-    fail error.conflict(
-      "Report {other} would have been refused without this one.",
-      code: "report_needed",
-    )
-  }
-}
-
-// Saves a void of a report about the member at `at`, and brings the group into line with it.
-fn apply_void(
-  edit state: State,
-  round_id: Str,
-  edit group: Group,
-  at: Size,
-  number: Int,
-  void: Void,
-) {
-  claim group.threshold == old group.threshold
-  claim if succeeds {
-    left = group.members[at].village
-    group.has_only_changed(old group, at, left)
-      and changes_by_void(old state, state, round_id, (old group).members[at].village, to: left)
-  }
-
-  claim if succeeds
-      and keeps_unvoided_returns(old state, state, round_id, old group, group) returns is_kept {
-    is_kept
-  }
-
-  claim if succeeds and keeps_places(old state, state, round_id, old group, group) returns is_kept {
-    is_kept
-  }
-
-  claim if (old state).is_up_to_date() { state.is_up_to_date() }
-
-  village = group.members[at].village
-  key = (round_id, village.code, number)
-  voided = state.reports.get(key)?.report else panic("the caller has found the report")
-  state.void(key, void)
-  prove just_voided(old state, state, round_id, village.code).has(voided)
-
-  remaining = state.unvoided(round_id, village.code)
-  was_last_miss = voided is :missed and remaining.all(entry => entry.report is not :missed)
-  if was_last_miss and group.is_replaced_sample(at) {
-    // Otherwise a supervisor could pick between the village's result and the reserve's.
-    if state.has_reserve_result(round_id, group, at) {
-      fail error.conflict(
-        "A reserve that stands for the village has had a result.",
-        code: "reserve_returned",
-      )
-    }
-
-    group = group.with_place_back(at)
-  }
-
-  left = history.replay(village, remaining)
-  if village.has_return() and not left.has_return() and voided is not :result(_) {
-    panic("a return rests on a result that hasn't been voided")
-  }
-
-  group.restate(at, left, calendar.day_of(void.voided_at)) catch refusal { fail conflict(refusal) }
 }
 
 data VoidView { by: Text, at: Moment, reason: Text }
@@ -271,7 +154,7 @@ fn list_reports(
 ) -> Page<ReportView> {
   filed = database.read(request, state => {
     _ = access.round(state, caller.id, id, :see_villages)
-    _ = find(state, id, code)
+    _ = state.find_village(id, code)
     state.reports.all()
       .under((id, code))
       .page(wanted.from, wanted.limit, (key, row) => (key.2, row, state.voids.get(key)))

@@ -6,10 +6,11 @@ import ./bureau {
   District, appoint, conflict_in, harvested, late_canal, listing, missed, not_sown, okara_round,
   restart, ten_days_ago, today, with_server,
 }
+import ./samples { filed, listed, measured, ripens, sown }
 
 with scenarios
 
-const sown = `{"type":"sowing","sown_on":"2026-11-21","acres":500}`
+const sowing = `{"type":"sowing","sown_on":"2026-11-21","acres":500}`
 
 // Village a's result is enough to make this round final, and it has two reserves.
 fn round_with_two_reserves() -> District {
@@ -34,6 +35,15 @@ fn chased(okara: District) -> List<Text> {
     list.int_at("items.size"),
     at => fields(list, "items.{at}.village items.{at}.acres"),
   )
+}
+
+fn because(reason: Str) -> Text { json.object().put("reason", reason).finish() }
+
+fn void_twice(okara: District) -> List<Reply> {
+  tasks.map(["one", "other"], key => {
+    client = okara.supervisor.with_header("idempotency-key", key)
+    client.post("{okara.round}/villages/a/reports/1/void", because(key))
+  })
 }
 
 test "a result that was filed under the wrong village is voided, and the true ones follow" {
@@ -164,7 +174,7 @@ test "a report that a later one needs is voided only after that one" {
   with_server(() => {
     okara = round_with_two_reserves()
     okara.file("b", [harvested(900)])
-    okara.file("a", [not_sown, sown, harvested(1500)])
+    okara.file("a", [not_sown, sowing, harvested(1500)])
     refused = okara.void("a", 2)
     expect conflict_in(refused) == "report_needed"
     expect refused.text_at("message").starts_with("Report 3 ")
@@ -180,10 +190,41 @@ test "a report that a later one needs is voided only after that one" {
   })
 }
 
+test "a bare village's sowing is needed by a later miss or result" {
+  entries = filed([:not_sown, sown(2), ripens(12), each(:missed, measured(900)), measured(950)])
+  expect first_in_need_of(2, listed("a", 100), entries) == 4
+  expect first_in_need_of(each(1, 3, 4, 5), listed("a", 100), entries) is none
+}
+
+test "a date that made room for a later one is needed, even once that's been corrected" {
+  a = listed("a", 100)
+  expect first_in_need_of(1, a, filed([ripens(30), sown(15)])) == 2
+  expect first_in_need_of(1, a, filed([ripens(30), sown(15), sown(2)])) == 2
+  expect first_in_need_of(2, a, filed([sown(8), each(sown(2), :not_sown), ripens(5)])) == 3
+}
+
+test "sowings that are after an upgraded listing's harvest block no void, but can't come back" {
+  // The village was listed for 30 April, and report 4 had moved that to the 10th by the upgrade.
+  upgraded = listed("a", 80)
+  entries = filed([sown(15), sown(16), sown(2), measured(900)])
+  expect first_in_need_of(each(1, 2, 4), upgraded, entries) is none
+  expect first_in_need_of(3, upgraded, entries) == 4
+  expect first_in_need_of(3, upgraded, entries[..3]) == 1
+}
+
+test "a date that an upgraded listing's mistaken sowing needs can be voided after that sowing" {
+  // Report 4 had moved the harvest to 10 April by the upgrade, so that's the listing's date.
+  upgraded = listed("a", 80)
+  entries = filed([ripens(30), sown(15), sown(2), measured(900)])
+  expect first_in_need_of(1, upgraded, entries) == 2
+  expect first_in_need_of(2, upgraded, entries) is none
+  expect first_in_need_of(1, upgraded, entries.filter(entry => entry.number != 2)) is none
+}
+
 test "a void can't leave a village not sown while a reserve's result counts in its place" {
   with_server(() => {
     okara = round_with_two_reserves()
-    okara.file("a", [missed, not_sown, sown])
+    okara.file("a", [missed, not_sown, sowing])
     expect okara.report("r", harvested(900)).json_at("counts") == "true"
     expect conflict_in(okara.void("a", 3)) == "reserve_returned"
 
@@ -208,8 +249,6 @@ test "voiding the miss frees a reserve from a place that wasn't sown, until it s
     }
   })
 }
-
-fn because(reason: Str) -> Text { json.object().put("reason", reason).finish() }
 
 test "only the district's supervisors void a report, with a reason, and only once" {
   with_server(() => {
@@ -255,13 +294,6 @@ test "the daily limit never refuses a void, and a void makes no room under it" {
 
     expect fields(okara.void("a", 210), "kg_per_acre") == "209.00"
     expect okara.supervisor.post(reports, harvested(900)).text_at("error") == "too_many_reports"
-  })
-}
-
-fn void_twice(okara: District) -> List<Reply> {
-  tasks.map(["one", "other"], key => {
-    client = okara.supervisor.with_header("idempotency-key", key)
-    client.post("{okara.round}/villages/a/reports/1/void", because(key))
   })
 }
 
