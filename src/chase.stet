@@ -44,8 +44,8 @@ fn gap_closed_by(acres: Acres, coverage: Coverage) -> Acres {
 
 // The returns that are owed, with the most useful first. A tie goes to the one that's due first.
 pub fn list(groups: [(Code, Group)]) -> List<Missing> {
-  claim lists_just(result, groups, :a_return)
-  claim every at in 1..result.size { result[at - 1].closes >= result[at].closes }
+  claim lists_just(result, groups, [:a_return])
+  claim is_descending(result)
   claim every at in 1..result.size {
     if result[at - 1].closes == result[at].closes {
       result[at - 1].village.harvest_on.day_number() <= result[at].village.harvest_on.day_number()
@@ -67,31 +67,31 @@ pub fn list(groups: [(Code, Group)]) -> List<Missing> {
   sorted = owed.sorted_by(
     entry => (-entry.closes.units, entry.village.harvest_on.day_number(), entry.village.code[..])
   )
-  proof any_order_will_do(sorted, unsorted, groups, :a_return)
+  proof any_order_will_do(sorted, unsorted, groups, [:a_return])
   sorted
 }
 
 // The places that no chasing can fill, since they're waiting for a reserve.
 pub fn vacancies(groups: [(Code, Group)]) -> List<Missing> {
-  claim lists_just(result, groups, :a_reserve)
-  claim every at in 1..result.size { result[at - 1].closes >= result[at].closes }
+  claim lists_just(result, groups, [:a_reserve])
+  claim is_descending(result)
 
   vacant = in_need_of(groups, :a_reserve)
   spec unsorted = vacant
   sorted = vacant.sorted_by(entry => -entry.closes.units)
-  proof any_order_will_do(sorted, unsorted, groups, :a_reserve)
+  proof any_order_will_do(sorted, unsorted, groups, [:a_reserve])
   sorted
 }
 
 type Need = a_return | a_reserve
 
 fn in_need_of(groups: [(Code, Group)], need: Need) -> List<Missing> {
-  claim lists_just(result, groups, need)
+  claim lists_just(result, groups, [need])
 
   var found = List<Missing>()
   for at, (code, group) in groups {
     // The list is right for the groups that are done.
-    invariant lists_just(found, groups[..at], need)
+    invariant lists_just(found, groups[..at], [need])
 
     found.append(missing_in(code, group, need))
   }
@@ -100,7 +100,7 @@ fn in_need_of(groups: [(Code, Group)], need: Need) -> List<Missing> {
 }
 
 fn missing_in(code: Code, group: Group, need: Need) -> List<Missing> {
-  claim lists_group(result, code, group, need)
+  claim lists_just(result, [(code, group)], [need])
 
   coverage = Coverage(code, group)
   places = group.places().filter(place => match need {
@@ -113,11 +113,11 @@ fn missing_in(code: Code, group: Group, need: Need) -> List<Missing> {
 
 // ## What the claims mean
 
-// Whether there's one true entry for each place that has this need, and no other entry.
-spec fn lists_just(entries: [Missing], groups: [(Code, Group)], need: Need) -> Bool {
+// Whether there's one true entry for each place that has one of these needs, and no other entry.
+spec fn lists_just(entries: [Missing], groups: [(Code, Group)], wanted: [Need]) -> Bool {
   (every (code, group) in groups {
     every place in 0..group.holders.size {
-      if needs(group, place, need) {
+      if needs(group, place, wanted) {
         any entry in entries {
           entry.group == code and entry.place == place and entry.describes(group)
         }
@@ -126,44 +126,42 @@ spec fn lists_just(entries: [Missing], groups: [(Code, Group)], need: Need) -> B
   })
     and (every entry in entries {
       any (code, group) in groups {
-        entry.group == code and needs(group, entry.place, need) and entry.describes(group)
+        entry.group == code and needs(group, entry.place, wanted) and entry.describes(group)
       }
     })
-    and if groups.all_distinct(it => it.0) {
-      entries.all_distinct(entry => (entry.group, entry.place))
-    }
+    and if groups.all_distinct(it => it.0) { has_no_repeats(entries) }
 }
 
-spec fn lists_group(entries: [Missing], code: Code, group: Group, need: Need) -> Bool {
-  (every place in 0..group.holders.size {
-    if needs(group, place, need) {
-      any entry in entries { entry.place == place }
-    }
-  })
-    and (every entry in entries {
-      entry.group == code and needs(group, entry.place, need) and entry.describes(group)
-    })
-    and entries.all_distinct(entry => entry.place)
+spec fn is_descending(entries: [Missing]) -> Bool {
+  every at in 1..entries.size { entries[at - 1].closes >= entries[at].closes }
+}
+
+spec fn has_no_repeats(entries: [Missing]) -> Bool {
+  entries.all_distinct(entry => (entry.group, entry.place))
 }
 
 spec fn holder_of(group: Group, place: Int) -> Village? {
   group.members.get(try group.holders.get(place))?.village
 }
 
-spec fn needs(group: Group, place: Int, need: Need) -> Bool {
-  area_of(group, place) > 0 and holder_of(group, place) is some(village) and match need {
-    :a_return => village.outcome is :awaited
-    :a_reserve => village.outcome is :missed | :not_sown
+spec fn needs(group: Group, place: Int, wanted: [Need]) -> Bool {
+  area_of(group, place) > 0 and holder_of(group, place) is some(village) and match village.outcome {
+    :awaited => wanted.has(:a_return)
+    :missed | :not_sown => wanted.has(:a_reserve)
+    :returned(_) => false
   }
 }
 
 // Whether the entry has its place's holder and area, and what a return there would take off the
 // gap.
 spec fn Missing.describes(self, group: Group) -> Bool {
-  (area, covered) = (area_of(group, @place), covered_in(group))
   holder_of(group, @place) == @village
-    and @acres.units == area
-    and @closes.units == gap_with(group, covered) - gap_with(group, covered + area)
+    and @acres.units == area_of(group, @place)
+    and @closes.units == would_close(group, @place)
+}
+
+spec fn would_close(group: Group, place: Int) -> Int {
+  gap_with(group, covered_in(group)) - gap_with(group, covered_in(group) + area_of(group, place))
 }
 
 // The group's gap, if this much of it were covered.
@@ -175,8 +173,8 @@ proof fn any_order_will_do(
   sorted: [Missing],
   entries: [Missing],
   groups: [(Code, Group)],
-  need: Need,
+  wanted: [Need],
 ) {
-  require is_permutation(sorted, entries), lists_just(entries, groups, need)
-  claim lists_just(sorted, groups, need)
+  require is_permutation(sorted, entries), lists_just(entries, groups, wanted)
+  claim lists_just(sorted, groups, wanted)
 }

@@ -3,6 +3,9 @@ part of chase
 
 const max_holdups = 5  // They go in a footnote.
 
+// The claims have their own copy of that limit, so that a slip in either would fail a proof.
+const promised_holdups = 5
+
 // Editions save these, so this has its own copy of all that's shown.
 pub data Holdup { village: Code, name: Name, status: Status, closes: Acres }
 
@@ -12,7 +15,7 @@ pub fn holdups(groups: [(Code, Group)], window: Window, today: time.Date) -> Lis
   }
 
   claim every (_, group) in groups { overlooks_none(result, group) }
-  claim result.size <= 5
+  claim result.size <= promised_holdups
   claim every at in 1..result.size { result[at - 1].closes >= result[at].closes }
 
   most_needed(groups).map(entry => Holdup {
@@ -24,15 +27,16 @@ pub fn holdups(groups: [(Code, Group)], window: Window, today: time.Date) -> Lis
 }
 
 fn most_needed(groups: [(Code, Group)]) -> List<Missing> {
-  claim result.size <= 5 and is_descending(result)
+  claim result.size <= promised_holdups and is_descending(result)
   claim every entry in result {
-    entry.closes > 0
-      and any (_, group) in groups { lacks_return(group, entry.place) and entry.describes(group) }
+    entry.closes > 0 and any (_, group) in groups {
+      needs(group, entry.place, either_need) and entry.describes(group)
+    }
   }
 
   claim every (_, group) in groups {
     every place in 0..group.holders.size {
-      if lacks_return(group, place) and would_close(group, place) > 0 {
+      if needs(group, place, either_need) and would_close(group, place) > 0 {
         is_full_from(result, would_close(group, place))
           or any entry in result { entry.place == place and entry.describes(group) }
       }
@@ -46,7 +50,7 @@ fn most_needed(groups: [(Code, Group)]) -> List<Missing> {
 
 fn both_lists(groups: [(Code, Group)]) -> List<Missing> {
   claim is_descending(result)
-  claim lists_both(result, groups)
+  claim lists_just(result, groups, either_need)
 
   // The sort is stable, so in a tie a return comes before a vacancy, and each list keeps its order.
   var both = list(groups)
@@ -60,7 +64,7 @@ fn both_lists(groups: [(Code, Group)]) -> List<Missing> {
 
 fn first_few(take entries: List<Missing>) -> List<Missing> {
   proved require is_descending(entries)
-  claim result.size <= 5 and is_descending(result)
+  claim result.size <= promised_holdups and is_descending(result)
   claim every entry in result { entry.closes > 0 and (old entries).has(entry) }
   claim if has_no_repeats(old entries) { has_no_repeats(result) }
   claim every entry in old entries {
@@ -75,36 +79,12 @@ fn first_few(take entries: List<Missing>) -> List<Missing> {
 
 // ## What the claims mean
 
-spec fn is_descending(entries: [Missing]) -> Bool {
-  every at in 1..entries.size { entries[at - 1].closes >= entries[at].closes }
-}
-
-spec fn has_no_repeats(entries: [Missing]) -> Bool {
-  entries.all_distinct(entry => (entry.group, entry.place))
-}
+// A place that lacks a return has one of these.
+const either_need: [Need] = [:a_return, :a_reserve]
 
 // Whether there's no room for an entry that would close this much.
 spec fn is_full_from(entries: [Missing], closes: Int) -> Bool {
-  entries.size == 5 and every entry in entries { entry.closes.units >= closes }
-}
-
-spec fn lacks_return(group: Group, place: Int) -> Bool {
-  needs(group, place, :a_return) or needs(group, place, :a_reserve)
-}
-
-// Whether there's one true entry for each place that lacks a return, and no other entry.
-spec fn lists_both(entries: [Missing], groups: [(Code, Group)]) -> Bool {
-  (every (_, group) in groups {
-    every place in 0..group.holders.size {
-      if lacks_return(group, place) {
-        any entry in entries { entry.place == place and entry.describes(group) }
-      }
-    }
-  })
-    and (every entry in entries {
-      any (_, group) in groups { lacks_return(group, entry.place) and entry.describes(group) }
-    })
-    and if groups.all_distinct(it => it.0) { has_no_repeats(entries) }
+  entries.size == promised_holdups and every entry in entries { entry.closes.units >= closes }
 }
 
 proof fn merging_lists_both(
@@ -113,21 +93,17 @@ proof fn merging_lists_both(
   vacant: [Missing],
   groups: [(Code, Group)],
 ) {
-  require lists_just(owed, groups, :a_return), lists_just(vacant, groups, :a_reserve)
+  require lists_just(owed, groups, [:a_return]), lists_just(vacant, groups, [:a_reserve])
   require is_permutation(both, owed + vacant)
-  claim lists_both(both, groups)
+  claim lists_just(both, groups, either_need)
 
-  prove lists_both(owed + vacant, groups)
-}
-
-spec fn would_close(group: Group, place: Int) -> Int {
-  gap_with(group, covered_in(group)) - gap_with(group, covered_in(group) + area_of(group, place))
+  prove lists_just(owed + vacant, groups, either_need)
 }
 
 // Whether this is a true entry for a village whose return would close some of the group's gap.
 pub spec fn Holdup.holds_up(self, group: Group, window: Window, today: time.Date) -> Bool {
   @closes > 0 and any place in 0..group.holders.size {
-    lacks_return(group, place)
+    needs(group, place, either_need)
       and @closes.units == would_close(group, place)
       and holder_of(group, place) is some(village)
       and @village == village.code
@@ -141,9 +117,9 @@ pub spec fn Holdup.holds_up(self, group: Group, window: Window, today: time.Date
 // five entries that would each close as much.
 pub spec fn overlooks_none(named: [Holdup], group: Group) -> Bool {
   every place in 0..group.holders.size {
-    if lacks_return(group, place) and would_close(group, place) > 0 {
+    if needs(group, place, either_need) and would_close(group, place) > 0 {
       (any holdup in named { holder_of(group, place)?.code == holdup.village })
-        or named.size == 5
+        or named.size == promised_holdups
           and every holdup in named { holdup.closes.units >= would_close(group, place) }
     }
   }

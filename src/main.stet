@@ -10,7 +10,7 @@ import server/http
 import server/members
 import server/saved_state
 import ./accounts
-import ./chasing
+import ./chase_route
 import ./figures
 import ./rounds
 import ./groups
@@ -35,7 +35,7 @@ fn add_routes(edit router: http.Router<Text>) {
   groups.add_routes(edit router)
   villages.add_routes(edit router)
   figures.add_routes(edit router)
-  chasing.add_routes(edit router)
+  chase_route.add_routes(edit router)
   router.health("/healthz", () => true)
 }
 
