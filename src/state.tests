@@ -1,5 +1,6 @@
 // These tests break each rule in `State.rules` on purpose. The routes never do, so nothing else
-// would notice if a rule were weakened or removed.
+// would notice if a rule were weakened or removed. The helpers come first, and then a section for
+// each file of rules.
 
 import ./group { Threshold }
 import ./samples { april, canal_group, listed, measured, record, ripens }
@@ -7,6 +8,11 @@ import ./village { Sowing, Village }
 
 const harvest_time = april(10).start_of_day()
 const deadline = calendar.end_of(april(20))
+
+// The rules that several tests expect by name.
+const only_while_open = "a round's window, groups and thresholds change only while it's open"
+const only_to_reserves = "a place passes only to a reserve, or back by a void"
+const only_by_reports = "a village changes only by a report or a void"
 
 // Returns the name of the rule that `user_id` would break by this edit.
 fn broken_rule(
@@ -22,17 +28,97 @@ fn broken_rule(
   tx.broken_rule.map(broken => copy Str(broken.text()))
 }
 
+// ## Edits, which are all to the round whose id is "wheat"
+
 fn appoint_staff(edit state: State) {
   state.postings.put("sana", Posting { role: :statistician, districts: [] })
   state.postings.put("farid", Posting { role: :field, districts: ["okara"] })
 }
 
-test "only an admin appoints staff" {
-  expect broken_rule(State {}, "admin", appoint_staff) is none
-  expect broken_rule(State {}, "sana", appoint_staff) == "only an admin appoints staff"
+fn widen_window(edit state: State) {
+  _ = state.rounds.update("wheat", round => { round.window_days = 9 })
 }
 
-// The staff, and a round whose id is "wheat".
+fn lower_threshold(edit state: State) { state.groups.put(("wheat", "canal"), canal_group(1)) }
+fn relist(edit state: State) { state.groups.put(("wheat", "canal"), canal_group()) }
+fn remove_canal(edit state: State) { state.groups.remove(("wheat", "canal")) }
+
+fn add_hill(edit state: State) {
+  state.groups.insert(("wheat", "hill"), Group(80, [listed("h", 5)]))
+}
+
+fn set_hill_threshold(edit state: State, threshold: Threshold) {
+  state.groups.put(("wheat", "hill"), Group(threshold, [listed("h", 5)]))
+}
+
+fn remove_hill(edit state: State) { state.groups.remove(("wheat", "hill")) }
+
+fn filing(report: Report, now: Moment = harvest_time, by: Str = "farid") -> FiledReport {
+  FiledReport { report, filed_by: by, filed_at: now }
+}
+
+// Files a report, and leaves the group alone.
+fn file_only(
+  edit state: State,
+  code: Code,
+  report: Report,
+  now: Moment = harvest_time,
+  by: Str = "farid",
+) {
+  state.file("wheat", code, filing(report, now, by))
+}
+
+// Saves the group with this news of a village, and files no report.
+fn apply_only(edit state: State, code: Code, report: Report, now: Moment = harvest_time) {
+  var group = state.groups.get(("wheat", "canal")) else panic("the round has that group")
+  record(edit group, code, report, day: calendar.day_of(now).day) catch _ {
+    panic("that's a valid report")
+  }
+
+  state.groups.put(("wheat", "canal"), group)
+}
+
+// Does both, as the route would.
+fn add_report(edit state: State, code: Code, report: Report, now: Moment = harvest_time) {
+  apply_only(edit state, code, report, now)
+  file_only(edit state, code, report, now)
+}
+
+// Saves a void of one of village a's reports, and leaves the group alone.
+fn record_void(edit state: State, voided_by: Str = "saima", number: Int = 1) {
+  state.voids.put(("wheat", "a", number), Void {
+    reason: "A slip",
+    voided_by,
+    voided_at: harvest_time,
+  })
+}
+
+fn void_only_report(edit state: State, voided_by: Str = "saima") {
+  record_void(edit state, voided_by)
+  relist(edit state)
+}
+
+fn mark_closed(edit state: State) {
+  _ = state.rounds.update("wheat", round => { round.is_closed = true })
+}
+
+fn issue(edit state: State, number: Int, revised_for: Code? = none) {
+  edition = Edition { issued_at: Moment.epoch(), revised_for, estimate: state.estimate("wheat") }
+  state.editions.insert(("wheat", number), edition)
+}
+
+fn close_round(edit state: State) {
+  mark_closed(edit state)
+  issue(edit state, 1)
+}
+
+fn redate_edition(edit state: State) {
+  _ = state.editions.update(("wheat", 1), edition => { edition.issued_at += 1s })
+}
+
+// ## States to start from
+
+// The staff, and an open round with the group canal.
 fn planned() -> State {
   var state = State {}
   appoint_staff(edit state)
@@ -49,11 +135,35 @@ fn planned() -> State {
   state
 }
 
-fn widen_window(edit state: State) {
-  _ = state.rounds.update("wheat", round => { round.window_days = 9 })
+// The same, once the round has closed.
+fn closed() -> State {
+  var state = planned()
+  close_round(edit state)
+  state
 }
 
-fn lower_threshold(edit state: State) { state.groups.put(("wheat", "canal"), canal_group(1)) }
+// The round is open, village a has sent this report, and okara and kasur each have a supervisor.
+fn supervised(report: Report) -> State {
+  var state = planned()
+  state.postings.put("saima", Posting { role: :supervisor, districts: ["okara"] })
+  state.postings.put("kiran", Posting { role: :supervisor, districts: ["kasur"] })
+  add_report(edit state, "a", report)
+  state
+}
+
+// ## A check for any change of plan
+
+fn expect_refused_from_deadline(replan: fn(edit State)) {
+  expect broken_rule(planned(), "sana", replan, now: deadline - 1ms) is none
+  expect broken_rule(planned(), "sana", replan, now: deadline) == only_while_open
+}
+
+// ## Staff
+
+test "only an admin appoints staff" {
+  expect broken_rule(State {}, "admin", appoint_staff) is none
+  expect broken_rule(State {}, "sana", appoint_staff) == "only an admin appoints staff"
+}
 
 test "only a statistician plans a round" {
   expect broken_rule(planned(), "sana", widen_window) is none
@@ -62,309 +172,37 @@ test "only a statistician plans a round" {
   expect broken_rule(planned(), "farid", lower_threshold) == "only a statistician plans a round"
 }
 
-fn file(
-  edit state: State,
-  report: Report,
-  filed_at: Moment = harvest_time,
-  filed_by: Str = "farid",
-) {
-  state.reports.put(("wheat", "a", 1), FiledReport { report, filed_by, filed_at })
-}
-
-// Saves the group with this news of a village, and files no report.
-fn apply(edit state: State, code: Code, report: Report, now: Moment = harvest_time) {
-  var group = state.groups.get(("wheat", "canal")) else panic("the round has that group")
-  record(edit group, code, report, day: calendar.day_of(now).day) catch _ {
-    panic("that's a valid report")
-  }
-
-  state.groups.put(("wheat", "canal"), group)
-}
-
-// The harvest of village a was missed, and r1 has its place.
-fn miss_harvest(edit state: State) {
-  apply(edit state, "a", :missed)
-  file(edit state, :missed)
-}
-
-test "only a district's own staff report for it, and a filed report never changes" {
+test "only a district's own staff report for it" {
   var before = planned()
   before.postings.put("kamal", Posting { role: :field, districts: ["kasur"] })
-  expect broken_rule(before, "farid", miss_harvest) is none
-  expect broken_rule(before, "kamal", miss_harvest) == "only a district's own staff report for it"
-
-  file(edit before, :missed)
-  expect broken_rule(before, "farid", state => file(edit state, :not_sown))
-    == "a filed report never changes"
+  expect broken_rule(before, "farid", state => add_report(edit state, "a", :missed)) is none
+  expect broken_rule(before, "kamal", state => add_report(edit state, "a", :missed))
+    == "only a district's own staff report for it"
 }
 
-fn mark_closed(edit state: State) {
-  _ = state.rounds.update("wheat", round => { round.is_closed = true })
+test "only a district's supervisors void its reports" {
+  before = supervised(measured(900))
+  expect broken_rule(before, "saima", state => void_only_report(edit state)) is none
+  for other in ["farid", "sana", "kiran", ""] {
+    expect broken_rule(before, other, state => void_only_report(edit state, other))
+      == "only a district's supervisors void its reports"
+  }
 }
 
-// The same, once the round has closed.
-fn closed() -> State {
-  var state = planned()
-  mark_closed(edit state)
-  issue(edit state, 1)
-  state
-}
+// ## Plans
 
-fn redate_edition(edit state: State) {
-  _ = state.editions.update(("wheat", 1), edition => { edition.issued_at += 1s })
-}
-
-test "an edition never changes" {
-  expect broken_rule(closed(), "sana", redate_edition) == "an edition never changes"
-  expect broken_rule(closed(), "sana", state => state.editions.remove(("wheat", 1)))
-    == "an edition never changes"
-}
-
-fn issue(edit state: State, number: Int, revised_for: Code? = none) {
-  edition = Edition { issued_at: Moment.epoch(), revised_for, estimate: state.estimate("wheat") }
-  state.editions.insert(("wheat", number), edition)
-}
-
-test "a round gets an edition as it closes, and none before that or out of order" {
-  in_order = "a closed round's editions are numbered in order"
-  expect broken_rule(planned(), "sana", state => issue(edit state, 1)) == in_order
-  expect broken_rule(closed(), "sana", state => issue(edit state, each(0, 3))) == in_order
-  expect broken_rule(planned(), "sana", mark_closed)
-    == "a closed round's latest edition has its current figures"
-  expect broken_rule(planned(), "sana", state => {
-    mark_closed(edit state)
-    issue(edit state, 1)
-  }) is none
-}
-
-fn add_return_at(edit state: State, now: Moment) {
-  apply(edit state, "a", measured(900), now)
-  file(edit state, measured(900), now)
-}
-
-fn add_return(edit state: State) { add_return_at(edit state, harvest_time) }
-
-test "a closed round can't take a return without a revision, or open again" {
-  expect broken_rule(planned(), "farid", add_return) is none
-  expect broken_rule(closed(), "farid", add_return)
-    == "a closed round's latest edition has its current figures"
+test "a closed round can't open again" {
   expect broken_rule(closed(), "sana", state => {
     _ = state.rounds.update("wheat", round => { round.is_closed = false })
   }) == "a closed round stays as it closed"
 }
 
-test "a late return makes a revision, even if no estimate shows the need" {
-  revision = "a late return that counts creates a revision"
-  expect broken_rule(closed(), "farid", state => {
-    add_return(edit state)
-    issue(edit state, 2, revised_for: "a")
-  }) is none
-
-  // The last day has ended, and the job has yet to close the round.
-  in_time = deadline - 1ms
-  expect broken_rule(planned(), "farid", state => add_return_at(edit state, in_time), in_time)
-    is none
-  expect broken_rule(planned(), "farid", state => add_return_at(edit state, deadline), deadline)
-    == revision
-
-  // The return is slipped into the first edition.
-  expect broken_rule(planned(), "farid", now: deadline, make_edit: state => {
-    add_return_at(edit state, deadline)
-    mark_closed(edit state)
-    issue(edit state, 1)
-  }) == revision
-}
-
-fn add_group(edit state: State) {
-  state.groups.insert(("wheat", "hill"), Group(80, [listed("h", 5)]))
-}
-
-fn remove_group(edit state: State) { state.groups.remove(("wheat", "canal")) }
-
-fn close_round(edit state: State) {
-  mark_closed(edit state)
-  issue(edit state, 1)
-}
-
-test "a round with no groups closes only when its last day has ended" {
-  var empty = planned()
-  remove_group(edit empty)
-  too_soon = "a round with no groups isn't closed early"
-  expect broken_rule(empty, "sana", close_round, now: deadline - 1ms) == too_soon
-  expect broken_rule(empty, "", close_round, now: deadline) is none
-  expect broken_rule(planned(), "sana", state => {
-    remove_group(edit state)
-    close_round(edit state)
-  }) == too_soon
-}
-
-const only_while_open = "a round's window, groups and thresholds change only while it's open"
-
-test "a closed round's groups and thresholds are fixed, even if an edition shows the change" {
-  expect broken_rule(closed(), "sana", state => {
-    match each(0..3) {
-      0 => lower_threshold(edit state)
-      1 => add_group(edit state)
-      else => remove_group(edit state)
-    }
-
-    issue(edit state, 2, revised_for: "a")
-  }) == only_while_open
-}
-
-fn expect_refused_from_deadline(replan: fn(edit State)) {
-  expect broken_rule(planned(), "sana", replan, now: deadline - 1ms) is none
-  expect broken_rule(planned(), "sana", replan, now: deadline) == only_while_open
-}
-
-test "the plan is fixed once the last day has ended, even before the job has closed the round" {
-  expect_refused_from_deadline(widen_window)
-  expect_refused_from_deadline(lower_threshold)
-  expect_refused_from_deadline(add_group)
-  expect_refused_from_deadline(remove_group)
-}
-
-test "a replaced village can't get its place back by a fresh group, or by a removal" {
-  var replaced = planned()
-  miss_harvest(edit replaced)
-  expect broken_rule(replaced, "sana", state => state.groups.put(("wheat", "canal"), canal_group()))
-    == only_to_reserves
-  expect broken_rule(replaced, "sana", remove_group) == "a group that has a report is never removed"
-}
-
-const only_to_reserves = "a place passes only to a reserve, or back by a void"
-
-test "a saved group's sample can't be swapped, cut or added to" {
-  (a, b, c) = (listed("a", 500), listed("b", 300), listed("c", 200))
-  samples: List<List<Village>> = [[b, a, c], [a, b], [a, b, c, listed("d", 1)]]
-  var group = Group(80, samples[each(0..3)])
-  for code in ["r1", "r2", "r3"] { group.add_reserve(listed(code, 10), april(1)) }
-  expect broken_rule(planned(), "sana", state => state.groups.put(("wheat", "canal"), group))
-    == only_to_reserves
-}
-
-test "a return that counts can't be withdrawn, even by taking its place's area away" {
-  var before = planned()
-  miss_harvest(edit before)
-  var unsown = before.groups.get(("wheat", "canal")) else panic("the round has that group")
-  apply(edit before, "r1", measured(900))
-
-  record(edit unsown, "a", :not_sown)
-  if each(true, false) { record(edit unsown, "r1", measured(900)) }
-  expect broken_rule(before, "farid", state => state.groups.put(("wheat", "canal"), unsown))
-    == "a return counts until its result is voided"
-}
-
-test "a new group has no news in it" {
-  var hill = Group(80, [listed("h", 5)])
-  record(edit hill, "h", each(:missed, measured(900)))
-  expect broken_rule(planned(), "sana", state => state.groups.put(("wheat", "hill"), hill))
-    == "a new group is as it was listed"
-}
-
-const only_by_reports = "a village changes only by a report or a void"
-
-test "a village changes only by a report about it, and only as that says" {
-  expect broken_rule(planned(), "farid", state => apply(edit state, "a", :missed))
-    == only_by_reports
-  (code, news): (Code, Report) = each(("b", measured(900)), ("a", measured(901)), ("a", :not_sown))
-  expect broken_rule(planned(), "farid", state => {
-    apply(edit state, code, news)
-    file(edit state, measured(900))
-  }) == only_by_reports
-}
-
-test "an earlier report doesn't excuse a change, and a new reserve brings no news" {
-  var reported = planned()
-  file(edit reported, :missed)
-  expect broken_rule(reported, "farid", state => apply(edit state, "a", :missed)) == only_by_reports
-
-  var group = canal_group()
-  group.add_reserve(listed("r3", 5).after(measured(900), april(10)), april(10))
-  expect broken_rule(planned(), "sana", state => state.groups.put(("wheat", "canal"), group))
-    == only_by_reports
-}
-
-test "a report can't be filed and ignored, backdated, or put in another's name" {
-  as_filed = "a report takes effect as it's filed"
-  expect broken_rule(planned(), "farid", state => file(edit state, measured(900))) == as_filed
-  expect broken_rule(planned(), "farid", add_return, now: harvest_time + 24h) == as_filed
-  expect broken_rule(planned(), "farid", state => {
-    apply(edit state, "a", :missed)
-    file(edit state, :missed, filed_by: "sana")
-  }) == as_filed
-}
-
-test "a village can't be its own reserve, or be in two of a round's groups" {
-  var group = canal_group()
-  group.add_reserve(listed(each("a", "r1"), 5), april(10))
-  expect broken_rule(planned(), "sana", state => state.groups.put(("wheat", "canal"), group))
-    == "a group lists each village once"
-
-  // The store refuses a change that leaves such a conflict.
-  expect planned().groups.has_conflict(("wheat", "hill"), Group(80, [listed(each("a", "r1"), 5)]))
-  expect not planned().groups.has_conflict(("gram", "hill"), Group(80, [listed("a", 5)]))
-}
-
-test "an account's extra reports are limited over all its rounds, and its others aren't" {
-  var before = planned()
-  filed = FiledReport { report: :missed, filed_by: "farid", filed_at: harvest_time }
-  miss_harvest(edit before)
-  for number in 2..=9 { before.reports.insert(("wheat", "a", number), filed) }
-  for round in 0..200 { before.reports.insert(("gram-{round}", "a", 11), filed) }
-  expect broken_rule(before, "farid", state => state.file("wheat", "a", filed)) is none
-
-  before.file("wheat", "a", filed)
-  expect broken_rule(before, "farid", state => state.file("wheat", "a", filed))
-    == "an account files only so many extra reports a day"
-}
-
-fn remove_hill(edit state: State) { state.groups.remove(("wheat", "hill")) }
-
-fn set_hill_threshold(edit state: State, threshold: Threshold) {
-  state.groups.put(("wheat", "hill"), Group(threshold, [listed("h", 5)]))
-}
-
-test "a result fixes every threshold of its round, and keeps even a silent group in it" {
-  var before = planned()
-  add_return(edit before)
-  expect broken_rule(before, "sana", add_group) is none
-  expect broken_rule(before, "sana", widen_window) is none
-
-  add_group(edit before)
-  locked = "a round with a result keeps its groups and thresholds"
-  expect broken_rule(before, "sana", remove_hill) == locked
-  expect broken_rule(before, "sana", state => set_hill_threshold(edit state, each(60, 90)))
-    == locked
-  expect broken_rule(before, "sana", state => set_hill_threshold(edit state, 80)) is none
-}
-
-test "other news, and another round's result, leave the plan free" {
-  var before = planned()
-  add_group(edit before)
-  miss_harvest(edit before)
-  filed = FiledReport { report: measured(900), filed_by: "farid", filed_at: harvest_time }
-  before.file("wheat-2", "a", filed)
-  expect broken_rule(before, "sana", remove_hill) is none
-  expect broken_rule(before, "sana", state => set_hill_threshold(edit state, 60)) is none
-}
-
-// The round is open, and village b has reported its sowing.
-fn sown() -> State {
-  var state = planned()
-  sowing = Report.sowing(Sowing { sown_on: april(1), acres: 300 })
-  apply(edit state, "b", sowing)
-  state.file("wheat", "b", FiledReport {
-    report: sowing,
-    filed_by: "farid",
-    filed_at: harvest_time,
-  })
-
-  state
-}
-
 test "an open round keeps its district, crop and season, and is never removed" {
-  before = if each(true, false) { sown() } else { planned() }
+  var before = planned()
+  if each(true, false) {
+    add_report(edit before, "b", :sowing(Sowing { sown_on: april(1), acres: 300 }))
+  }
+
   same_survey = "a round keeps its district, crop and season, and is never removed"
   expect broken_rule(before, "sana", widen_window) is none
   expect broken_rule(before, "sana", state => state.rounds.remove("wheat")) == same_survey
@@ -379,40 +217,207 @@ test "an open round keeps its district, crop and season, and is never removed" {
   }) == same_survey
 }
 
-// Village a has sent this report, and okara and kasur each have a supervisor.
-fn supervised(report: Report) -> State {
-  var state = planned()
-  state.postings.put("saima", Posting { role: :supervisor, districts: ["okara"] })
-  state.postings.put("kiran", Posting { role: :supervisor, districts: ["kasur"] })
-  apply(edit state, "a", report)
-  file(edit state, report)
-  state
+test "a round with no groups closes only when its last day has ended" {
+  var empty = planned()
+  remove_canal(edit empty)
+  too_soon = "a round with no groups isn't closed early"
+  expect broken_rule(empty, "sana", close_round, now: deadline - 1ms) == too_soon
+  expect broken_rule(empty, "", close_round, now: deadline) is none
+  expect broken_rule(planned(), "sana", state => {
+    remove_canal(edit state)
+    close_round(edit state)
+  }) == too_soon
 }
 
-// Saves a void of one of village a's reports, and leaves the group alone.
-fn record_void(edit state: State, voided_by: Str = "saima", number: Int = 1) {
-  state.voids.put(("wheat", "a", number), Void {
+test "a closed round's groups and thresholds are fixed, even if an edition shows the change" {
+  expect broken_rule(closed(), "sana", state => {
+    match each(0..3) {
+      0 => lower_threshold(edit state)
+      1 => add_hill(edit state)
+      else => remove_canal(edit state)
+    }
+
+    issue(edit state, 2, revised_for: "a")
+  }) == only_while_open
+}
+
+test "the plan is fixed once the last day has ended, even before the job has closed the round" {
+  expect_refused_from_deadline(widen_window)
+  expect_refused_from_deadline(lower_threshold)
+  expect_refused_from_deadline(add_hill)
+  expect_refused_from_deadline(remove_canal)
+}
+
+test "a new group has no news in it" {
+  var hill = Group(80, [listed("h", 5)])
+  record(edit hill, "h", each(:missed, measured(900)))
+  expect broken_rule(planned(), "sana", state => state.groups.put(("wheat", "hill"), hill))
+    == "a new group is as it was listed"
+}
+
+test "a village can't be its own reserve, or be in two of a round's groups" {
+  var group = canal_group()
+  group.add_reserve(listed(each("a", "r1"), 5), april(10))
+  expect broken_rule(planned(), "sana", state => state.groups.put(("wheat", "canal"), group))
+    == "a group lists each village once"
+
+  // The store refuses a change that leaves such a conflict.
+  expect planned().groups.has_conflict(("wheat", "hill"), Group(80, [listed(each("a", "r1"), 5)]))
+  expect not planned().groups.has_conflict(("gram", "hill"), Group(80, [listed("a", 5)]))
+}
+
+test "a result fixes every threshold of its round, and keeps even a silent group in it" {
+  var before = planned()
+  add_report(edit before, "a", measured(900))
+  expect broken_rule(before, "sana", add_hill) is none
+  expect broken_rule(before, "sana", widen_window) is none
+
+  add_hill(edit before)
+  locked = "a round with a result keeps its groups and thresholds"
+  expect broken_rule(before, "sana", remove_hill) == locked
+  expect broken_rule(before, "sana", state => set_hill_threshold(edit state, each(60, 90)))
+    == locked
+  expect broken_rule(before, "sana", state => set_hill_threshold(edit state, 80)) is none
+}
+
+test "other news, and another round's result, leave the plan free" {
+  var before = planned()
+  add_hill(edit before)
+  add_report(edit before, "a", :missed)
+  before.file("wheat-2", "a", filing(measured(900)))
+  expect broken_rule(before, "sana", remove_hill) is none
+  expect broken_rule(before, "sana", state => set_hill_threshold(edit state, 60)) is none
+}
+
+// ## Villages and their places
+
+test "a replaced village can't get its place back by a fresh group, or by a removal" {
+  var replaced = planned()
+  add_report(edit replaced, "a", :missed)
+  expect broken_rule(replaced, "sana", relist) == only_to_reserves
+  expect broken_rule(replaced, "sana", remove_canal) == "a group that has a report is never removed"
+}
+
+test "a saved group's sample can't be swapped, cut or added to" {
+  (a, b, c) = (listed("a", 500), listed("b", 300), listed("c", 200))
+  samples: List<List<Village>> = [[b, a, c], [a, b], [a, b, c, listed("d", 1)]]
+  var group = Group(80, samples[each(0..3)])
+  for code in ["r1", "r2", "r3"] { group.add_reserve(listed(code, 10), april(1)) }
+  expect broken_rule(planned(), "sana", state => state.groups.put(("wheat", "canal"), group))
+    == only_to_reserves
+}
+
+test "a place goes back only as its last miss is voided" {
+  var before = supervised(:missed)
+  expect broken_rule(before, "saima", state => void_only_report(edit state)) is none
+  add_report(edit before, "a", :missed)
+  expect broken_rule(before, "saima", state => void_only_report(edit state)) == only_to_reserves
+}
+
+test "a place never goes back once its reserve has had a result, even a voided one" {
+  var before = supervised(:missed)
+  file_only(edit before, "r1", measured(900))
+  before.voids.insert(("wheat", "r1", 1), Void {
     reason: "A slip",
-    voided_by,
+    voided_by: "saima",
     voided_at: harvest_time,
   })
+
+  expect broken_rule(before, "saima", state => void_only_report(edit state)) == only_to_reserves
 }
 
-fn relist(edit state: State) { state.groups.put(("wheat", "canal"), canal_group()) }
+test "a return that counts can't be withdrawn, even by taking its place's area away" {
+  var before = planned()
+  add_report(edit before, "a", :missed)
+  var unsown = before.groups.get(("wheat", "canal")) else panic("the round has that group")
+  apply_only(edit before, "r1", measured(900))
 
-fn void_only_report(edit state: State, voided_by: Str = "saima") {
-  record_void(edit state, voided_by)
-  relist(edit state)
+  record(edit unsown, "a", :not_sown)
+  if each(true, false) { record(edit unsown, "r1", measured(900)) }
+  expect broken_rule(before, "farid", state => state.groups.put(("wheat", "canal"), unsown))
+    == "a return counts until its result is voided"
 }
 
-test "only a district's supervisors void its reports, and a void never changes" {
+test "a village changes only by a report about it, and only as that says" {
+  expect broken_rule(planned(), "farid", state => apply_only(edit state, "a", :missed))
+    == only_by_reports
+  (code, news): (Code, Report) = each(("b", measured(900)), ("a", measured(901)), ("a", :not_sown))
+  expect broken_rule(planned(), "farid", state => {
+    apply_only(edit state, code, news)
+    file_only(edit state, "a", measured(900))
+  }) == only_by_reports
+}
+
+test "an earlier report doesn't excuse a change, and a new reserve brings no news" {
+  var reported = planned()
+  file_only(edit reported, "a", :missed)
+  expect broken_rule(reported, "farid", state => apply_only(edit state, "a", :missed))
+    == only_by_reports
+
+  var group = canal_group()
+  group.add_reserve(listed("r3", 5).after(measured(900), april(10)), april(10))
+  expect broken_rule(planned(), "sana", state => state.groups.put(("wheat", "canal"), group))
+    == only_by_reports
+}
+
+test "a void excuses no change but the one that the remaining reports give" {
+  var before = supervised(:not_sown)
+  expect broken_rule(before, "saima", state => {
+    void_only_report(edit state)
+    apply_only(edit state, each("a", "b"), measured(900))
+  }) == only_by_reports
+
+  before = supervised(ripens(9))
+  add_report(edit before, "a", measured(900))
+  expect broken_rule(before, "saima", state => void_only_report(edit state))
+    == "a return counts until its result is voided"
+}
+
+// ## Reports
+
+test "a filed report never changes" {
+  var before = planned()
+  file_only(edit before, "a", :missed)
+  expect broken_rule(
+    before,
+    "farid",
+    state => state.reports.put(("wheat", "a", 1), filing(:not_sown)),
+  ) == "a filed report never changes"
+}
+
+test "a report can't be filed and ignored, backdated, or put in another's name" {
+  as_filed = "a report takes effect as it's filed"
+  expect broken_rule(planned(), "farid", state => file_only(edit state, "a", measured(900)))
+    == as_filed
+  expect broken_rule(
+    planned(),
+    "farid",
+    state => add_report(edit state, "a", measured(900)),
+    now: harvest_time + 24h,
+  ) == as_filed
+  expect broken_rule(planned(), "farid", state => {
+    apply_only(edit state, "a", :missed)
+    file_only(edit state, "a", :missed, by: "sana")
+  }) == as_filed
+}
+
+test "an account's extra reports are limited over all its rounds, and its others aren't" {
+  var before = planned()
+  filed = filing(:missed)
+  add_report(edit before, "a", :missed)
+  for number in 2..=9 { before.reports.insert(("wheat", "a", number), filed) }
+  for round in 0..200 { before.reports.insert(("gram-{round}", "a", 11), filed) }
+  expect broken_rule(before, "farid", state => state.file("wheat", "a", filed)) is none
+
+  before.file("wheat", "a", filed)
+  expect broken_rule(before, "farid", state => state.file("wheat", "a", filed))
+    == "an account files only so many extra reports a day"
+}
+
+// ## Voids
+
+test "a void never changes" {
   var before = supervised(measured(900))
-  expect broken_rule(before, "saima", state => void_only_report(edit state)) is none
-  for other in ["farid", "sana", "kiran", ""] {
-    expect broken_rule(before, other, state => void_only_report(edit state, other))
-      == "only a district's supervisors void its reports"
-  }
-
   void_only_report(edit before)
   expect broken_rule(before, "saima", state => record_void(edit state, "kiran"))
     == "a void never changes"
@@ -429,44 +434,55 @@ test "a void can't be made and ignored, backdated, put in another's name, or be 
     == as_made
 }
 
-test "a void excuses no change but the one that the remaining reports give" {
-  var before = supervised(:not_sown)
-  expect broken_rule(before, "saima", state => {
-    void_only_report(edit state)
-    apply(edit state, each("a", "b"), measured(900))
-  }) == only_by_reports
+// ## Editions
 
-  before = supervised(ripens(9))
-  add_report(edit before, "a", measured(900))
-  expect broken_rule(before, "saima", state => void_only_report(edit state))
-    == "a return counts until its result is voided"
+test "an edition never changes" {
+  expect broken_rule(closed(), "sana", redate_edition) == "an edition never changes"
+  expect broken_rule(closed(), "sana", state => state.editions.remove(("wheat", 1)))
+    == "an edition never changes"
 }
 
-fn add_report(edit state: State, code: Code, report: Report) {
-  apply(edit state, code, report)
-  state.file("wheat", code, FiledReport { report, filed_by: "farid", filed_at: harvest_time })
+test "a round gets an edition as it closes, and none before that or out of order" {
+  in_order = "a closed round's editions are numbered in order"
+  expect broken_rule(planned(), "sana", state => issue(edit state, 1)) == in_order
+  expect broken_rule(closed(), "sana", state => issue(edit state, each(0, 3))) == in_order
+  expect broken_rule(planned(), "sana", mark_closed)
+    == "a closed round's latest edition has its current figures"
+  expect broken_rule(planned(), "sana", close_round) is none
 }
 
-test "a place goes back only as its last miss is voided" {
-  var before = supervised(:missed)
-  expect broken_rule(before, "saima", state => void_only_report(edit state)) is none
-  add_report(edit before, "a", :missed)
-  expect broken_rule(before, "saima", state => void_only_report(edit state)) == only_to_reserves
+test "a closed round can't take a return without a revision" {
+  expect broken_rule(planned(), "farid", state => add_report(edit state, "a", measured(900)))
+    is none
+  expect broken_rule(closed(), "farid", state => add_report(edit state, "a", measured(900)))
+    == "a closed round's latest edition has its current figures"
 }
 
-test "a place never goes back once its reserve has had a result, even a voided one" {
-  var before = supervised(:missed)
-  before.file("wheat", "r1", FiledReport {
-    report: measured(900),
-    filed_by: "farid",
-    filed_at: harvest_time,
-  })
+test "a late return makes a revision, even if no estimate shows the need" {
+  revision = "a late return that counts creates a revision"
+  expect broken_rule(closed(), "farid", state => {
+    add_report(edit state, "a", measured(900))
+    issue(edit state, 2, revised_for: "a")
+  }) is none
 
-  before.voids.insert(("wheat", "r1", 1), Void {
-    reason: "A slip",
-    voided_by: "saima",
-    voided_at: harvest_time,
-  })
+  // The last day has ended, and the job has yet to close the round.
+  in_time = deadline - 1ms
+  expect broken_rule(
+    planned(),
+    "farid",
+    state => add_report(edit state, "a", measured(900), in_time),
+    in_time,
+  ) is none
+  expect broken_rule(
+    planned(),
+    "farid",
+    state => add_report(edit state, "a", measured(900), deadline),
+    deadline,
+  ) == revision
 
-  expect broken_rule(before, "saima", state => void_only_report(edit state)) == only_to_reserves
+  // The return is slipped into the first edition.
+  expect broken_rule(planned(), "farid", now: deadline, make_edit: state => {
+    add_report(edit state, "a", measured(900), deadline)
+    close_round(edit state)
+  }) == revision
 }
