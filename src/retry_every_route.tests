@@ -1,4 +1,5 @@
 // Sends every kind of write under a key, and repeats them all after each of some drawn events.
+// retry_examples.tests has the single cases that are written out by hand.
 import server/scenarios {
   Call, Reply, StoredRow, TestClient, day, served_routes, stored_rows, wait,
 }

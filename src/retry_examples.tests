@@ -1,4 +1,5 @@
-// A write is sent again under its idempotency key, long after it was first sent.
+// Single writes that are sent again under their idempotency keys, each with the harm that it
+// mustn't do. retry_every_route.tests repeats every kind of write, through generated events.
 import server/scenarios { Reply, TestClient, day, wait }
 import ./bureau {
   District, appoint, conflict_in, harvested, late_okara, log_in, missed, not_sown, restart, sign_up,
