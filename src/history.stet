@@ -16,6 +16,8 @@ pub fn replay(village: Village, entries: [Entry]) -> Village {
   var replayed = village.as_listed()
   for at, entry in entries {
     invariant replayed == given_by(village.as_listed(), entries[..at])
+
+    // A report sets only the figures that it gives, and the others keep their sources.
     invariant rests_on(replayed, entries)
 
     replayed = replayed.with_report(entry.report, entry.filed_on)

@@ -96,8 +96,6 @@ proof fn merging_lists_both(
   require lists_just(owed, groups, [:a_return]), lists_just(vacant, groups, [:a_reserve])
   require is_permutation(both, owed + vacant)
   claim lists_just(both, groups, either_need)
-
-  prove lists_just(owed + vacant, groups, either_need)
 }
 
 // Whether this is a true entry for a village whose return would close some of the group's gap.

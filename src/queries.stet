@@ -106,9 +106,6 @@ pub fn State.unvoided(self, round_id: Str, village: Code) -> List<history.Entry>
 
   prove every at in 1..keys.size { keys[at - 1].2 < keys[at].2 }
   left = keys.filter(key => not @voids.has(key))
-  prove every key in left {
-    key == (round_id, village, key.2) and @voids.row(key) is none
-  }
 
   left.map(key => (@reports.get(key) else panic("the walk has just found it")).entry(key.2))
 }
